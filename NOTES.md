@@ -1,0 +1,18 @@
+# Notes
+
+## Open questions
+- **How near counts as touching?** The spec gives no tolerance, so there is none. A coordinate means exactly the decimal that it prints as. A caller whose own rounding pushes a corner 1e-16 into a wall is told that the shape starts in overlap.
+- **What if the shape starts in overlap?** Its free ranges are still found, and the obstacles that it overlaps are named, but a turn from there is refused.
+- **Which edge is named when two corners meet?** Each corner lies on both of the other's edges, so all four pairs are listed as ties.
+- **Is a wall with no thickness an obstacle?** Nothing could overlap it, so it's refused rather than passed through.
+
+## Rules that must always hold
+1. At an angle that's called free, the shape overlaps nothing. At any other angle, it overlaps something.
+2. A turn never passes through an obstacle, however thin the obstacle or large the turn.
+3. Only overlap stops a turn. A shape that starts in contact may turn away, and a graze goes by.
+4. Every stop names its obstacle, corner and edge, and lists all the contacts that tie.
+5. A polygon with no clear inside is refused, and never guessed at.
+
+## Other rules
+- A graze that happens at the very angle of a stop isn't one of that stop's contacts.
+- A corner that's on the pivot never moves, so it's never named in a contact.

@@ -1,0 +1,52 @@
+// Exact angles, which are kept as a cosine and a sine.
+
+import big { Integer }
+import math { tau }
+import ./grid { Vector }
+import ./surd { Surd }
+
+// The rotation that turns the x axis toward whole + factor * sqrt(radicand), a vector whose length
+// is `length`.
+pub data Rotation { whole: Vector, factor: Vector, radicand: Integer, length: Integer }
+  where not radicand.negative
+
+pub fn Rotation.inverse(self) -> Rotation {
+  Rotation {
+    ..self,
+    whole: Vector { x: @whole.x, y: @whole.y.neg() },
+    factor: Vector { x: @factor.x, y: @factor.y.neg() },
+  }
+}
+
+pub fn Rotation.is_zero(self) -> Bool { @y().sign() == 0 and @x().sign() > 0 }
+
+// Returns -1, 0 or 1, taking both as counterclockwise angles of less than a full turn.
+pub fn Rotation.compare(self, other: Rotation) -> Int {
+  is_past_half = @y().sign() < 0
+  if is_past_half != (other.y().sign() < 0) {
+    return if is_past_half { 1 } else { -1 }
+  }
+
+  by_cosine = @x().times(other.length).compare(other.x().times(@length))
+  if is_past_half { by_cosine } else { -by_cosine }
+}
+
+// Returns the sign of moving.cross(fixed), once moving has been rotated.
+pub fn Rotation.cross_sign(self, moving: Vector, fixed: Vector) -> Int {
+  between = Vector { x: moving.dot(fixed), y: moving.cross(fixed) }
+  Surd { whole: @whole.cross(between), factor: @factor.cross(between), radicand: @radicand }.sign()
+}
+
+// Returns the angle as a counterclockwise turn, from 0 to tau.
+pub fn Rotation.radians(self) -> F64 {
+  from_axis = @y().divide_to_float(@length).abs().atan2(@x().divide_to_float(@length))
+  if @y().sign() < 0 { tau - from_axis } else { from_axis }
+}
+
+fn Rotation.x(self) -> Surd {
+  Surd { whole: @whole.x, factor: @factor.x, radicand: @radicand }
+}
+
+fn Rotation.y(self) -> Surd {
+  Surd { whole: @whole.y, factor: @factor.y, radicand: @radicand }
+}

@@ -1,0 +1,60 @@
+// Numbers with one square root in them, which is what it takes to say where a circle meets a line.
+
+import big { Integer }
+
+// A root is worked out to this many binary places, which is well past what a float can show.
+const root_bits = 64
+
+// The number whole + factor * sqrt(radicand).
+pub data Surd { whole: Integer, factor: Integer, radicand: Integer } where not radicand.negative
+
+// Returns -1, 0 or 1.
+pub fn Surd.sign(self) -> Int {
+  sign_of_sum(@whole.sign(), @root_term_sign(), () => @times_conjugate().sign())
+}
+
+// Returns the sign of self - other. Their radicands may differ.
+pub fn Surd.compare(self, other: Surd) -> Int {
+  rest = Surd { ..self, whole: @whole.sub(other.whole) }
+  sign_of_sum(rest.sign(), -other.root_term_sign(), () => {
+    square = rest.squared()
+    Surd { ..square, whole: square.whole.sub(other.root_term_squared()) }.sign()
+  })
+}
+
+pub fn Surd.times(self, scale: Integer) -> Surd {
+  Surd { whole: @whole.mul(scale), factor: @factor.mul(scale), radicand: @radicand }
+}
+
+// Returns self / divisor, to within the float's last bit. The quotient has to fit in a float.
+pub fn Surd.divide_to_float(self, divisor: Integer) -> F64 {
+  whole = @whole.shl(root_bits)
+  root_term = @radicand.magnitude.shl(2 * root_bits).sqrt().to_integer().mul(@factor)
+  quotient = if whole.negative == root_term.negative or root_term.is_zero() {
+    whole.add(root_term).divide_to_float(divisor.shl(root_bits))
+  } else {
+    // The terms may nearly cancel, so a + b is found as (a² - b²) / (a - b).
+    @times_conjugate().shl(root_bits).divide_to_float(divisor.mul(whole.sub(root_term)))
+  }
+
+  quotient else panic("the quotient fits in a float")
+}
+
+// Returns the sign of a + b from the signs of a and b, and only if it must, that of a² - b².
+fn sign_of_sum(first: Int, second: Int, compare_squares: fn() -> Int) -> Int {
+  if first * second >= 0 { (first + second).sign() } else { first * compare_squares() }
+}
+
+fn Surd.root_term_sign(self) -> Int { @factor.sign() * @radicand.sign() }
+
+fn Surd.root_term_squared(self) -> Integer { @factor.mul(@factor).mul(@radicand) }
+
+fn Surd.times_conjugate(self) -> Integer { @whole.mul(@whole).sub(@root_term_squared()) }
+
+fn Surd.squared(self) -> Surd {
+  Surd {
+    whole: @whole.mul(@whole).add(@root_term_squared()),
+    factor: @whole.mul(@factor).mul_int(2),
+    radicand: @radicand,
+  }
+}

@@ -1,0 +1,101 @@
+// The angles at which a corner of one polygon lies on the other's outline.
+
+import ../exact/grid { Vector }
+import ../exact/rotation { Rotation }
+import ./meeting { Meeting, Ray, Wedge, inside_circle }
+import ./outline { Heading, Location, Outline, Spot, opposite }
+
+// Two spots on one circle, at least one of which is a corner.
+pub data Touch { shape: Spot, obstacle: Spot }
+
+// The shape, with one of the obstacles.
+pub data Pair { shape: read Outline, obstacle: read Outline }
+
+// Returns every touch in a full turn, once.
+pub fn Pair.touches(self) -> List<Touch> {
+  var touches = List<Touch>()
+  for (corner, spot) in @obstacle.spots_met_by(@shape) {
+    touches.push(Touch { shape: :corner(corner), obstacle: spot })
+  }
+
+  // As the shape sees it, the obstacle's corners move in circles too.
+  for (corner, spot) in @shape.spots_met_by(@obstacle) {
+    if spot is :edge(_, _) {
+      touches.push(Touch { shape: spot, obstacle: :corner(corner) })
+    }
+  }
+
+  touches
+}
+
+// Returns how far the shape has turned when the touch happens.
+pub fn Pair.rotation(self, touch: Touch) -> Rotation {
+  match (touch.shape, touch.obstacle) {
+    (:corner(corner), spot) => rotation_onto(@obstacle, spot, @shape, corner)
+    (spot, :corner(corner)) => rotation_onto(@shape, spot, @obstacle, corner).inverse()
+    else => panic("every touch has a corner")
+  }
+}
+
+fn rotation_onto(fixed: Outline, spot: Spot, moving: Outline, corner: Size) -> Rotation {
+  edge = moving.edges[corner]
+  fixed.locate(spot, edge.start_radius).rotation_from(edge.start.at)
+}
+
+// Puts the four rays at a touch in order. The rotation has to be the touch's own.
+pub fn Pair.meeting(self, touch: Touch, rotation: Rotation) -> Meeting {
+  (a, b) = branches_at(@shape, touch.shape)
+  (c, d) = branches_at(@obstacle, touch.obstacle)
+  branches = [a, b, c, d]
+
+  // Each branch's rank is the number of branches that come before it.
+  var ranks = [0; 4]
+  for i in 0..4 {
+    for j in i + 1..4 {
+      order = branches[i].compare(branches[j], (u, v) => {
+        if i < 2 <= j { rotation.cross_sign(u, v) } else { u.cross(v).sign() }
+      })
+
+      if order < 0 { ranks[j] += 1 }
+      if order > 0 { ranks[i] += 1 }
+    }
+  }
+
+  Meeting {
+    shape: Wedge { first: a.ray(ranks[0]), last: b.ray(ranks[1]) },
+    obstacle: Wedge { first: c.ray(ranks[2]), last: d.ray(ranks[3]) },
+  }
+}
+
+// One of the two ways along an outline from a spot. Its sense is 1 if it runs the same way as its
+// edge, and -1 if not.
+data Branch { outline: read Outline, edge: Size, sense: Int, heading: Heading }
+
+// Returns the branch that goes forward, and the one that goes back.
+fn branches_at(outline: Outline, spot: Spot) -> (Branch, Branch) {
+  match spot {
+    :corner(edge) => {
+      previous = (edge - 1).floor_mod(outline.edges.size)
+      (
+        Branch { outline, edge, sense: 1, heading: outline.edges[edge].from_start },
+        Branch { outline, edge: previous, sense: -1, heading: outline.edges[previous].from_end },
+      )
+    }
+    :edge(edge, heading) => (
+      Branch { outline, edge, sense: 1, heading },
+      Branch { outline, edge, sense: -1, heading: opposite(heading) },
+    )
+  }
+}
+
+// The result is negative if self comes first, counterclockwise from the heading :clockwise.
+fn Branch.compare(self, other: Branch, cross_sign: fn(Vector, Vector) -> Int) -> Int {
+  if @heading != other.heading { return Int(@heading) - Int(other.heading) }
+  -@sense * other.sense
+    * cross_sign(@outline.edges[@edge].along, other.outline.edges[other.edge].along)
+}
+
+fn Branch.ray(self, rank: Int) -> Ray {
+  side = if @heading is :inward { inside_circle } else { 0 }
+  Ray { bearing: side + 1 + rank, edge: @edge, dips: @outline.edges[@edge].dips() }
+}

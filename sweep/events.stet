@@ -1,0 +1,70 @@
+// Every touch in a full turn, in order of angle.
+
+import ../exact/rotation { Rotation }
+import ../geometry/meeting { Meeting }
+import ../geometry/outline { Outline }
+import ../geometry/touch { Pair, Touch }
+
+// An angle's float is off by far less than this. Events that are farther apart are put in order by
+// their floats, and closer ones exactly.
+const too_close_for_floats = 1e-12
+
+pub data Scene { shape: Outline, obstacles: List<Outline> }
+
+pub data Event { obstacle: Size, touch: Touch, meeting: Meeting, radians: F64 }
+
+// All the events at one exact angle.
+pub type Mark = List<Event>
+
+pub fn Scene.pair(self, obstacle: Size) -> Pair {
+  Pair { shape: @shape, obstacle: @obstacles[obstacle] }
+}
+
+pub fn Scene.rotation(self, event: Event) -> Rotation {
+  @pair(event.obstacle).rotation(event.touch)
+}
+
+// Returns the marks in counterclockwise order. The first is at angle 0, and only it may be empty.
+pub fn Scene.marks(self) -> List<Mark> {
+  var events = @events()
+  events.sort_by(event => event.radians)
+
+  var marks: List<Mark> = [[]]
+  var start = 0
+  for i, event in events {
+    if events.get(i + 1) is some(next) and next.radians - event.radians < too_close_for_floats {
+      continue
+    }
+
+    @add_in_exact_order(events[start..i + 1], edit marks)
+    start = i + 1
+  }
+
+  marks
+}
+
+fn Scene.events(self) -> List<Event> {
+  var events = List<Event>()
+  for obstacle in 0..@obstacles.size {
+    pair = @pair(obstacle)
+    for touch in pair.touches() {
+      rotation = pair.rotation(touch)
+      meeting = pair.meeting(touch, rotation)
+      events.push(Event { obstacle, touch, meeting, radians: rotation.radians() })
+    }
+  }
+
+  events
+}
+
+fn Scene.add_in_exact_order(self, events: [Event], edit marks: List<Mark>) {
+  rotations = events.map(event => @rotation(event))
+  var order = List.filled_by(events.size, i => i)
+  order.sort_with((a, b) => rotations[a].compare(rotations[b]) < 0)
+
+  for place, i in order {
+    is_tie = rotations[i].is_zero()
+      or (place > 0 and rotations[i].compare(rotations[order[place - 1]]) == 0)
+    if is_tie { marks[marks.size - 1].push(events[i]) } else { marks.push([events[i]]) }
+  }
+}

@@ -168,3 +168,20 @@ pub fn Outline.locate(self, spot: Spot, radius: Integer) -> Location {
     }
   }
 }
+
+// The radius of the corner that's farthest from the pivot.
+pub fn Outline.outer_radius(self) -> Integer {
+  @edges[@corners_by_radius[@edges.size - 1]].start_radius
+}
+
+// Whether the pivot is inside. It mustn't be on the outline itself.
+pub fn Outline.surrounds_pivot(self) -> Bool {
+  // This counts the edges that cross the positive x axis.
+  crossings = @edges.count(edge => {
+    starts_below = edge.start.at.y.negative
+    ends_below = edge.start.at.y.add(edge.along.y).negative
+    starts_below != ends_below and edge.moment().negative == ends_below
+  })
+
+  crossings % 2 == 1
+}

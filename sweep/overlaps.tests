@@ -1,0 +1,36 @@
+import ../exact/grid { Point }
+import ../geometry/shapes { box, corners }
+import ./scenes { scene_of }
+
+// Draws a full turn, with # for each position where the two overlap.
+fn drawn(shape: [Point], obstacle: List<Point>) -> Text {
+  scene = scene_of(shape, [obstacle])
+  marks = scene.marks()
+  overlaps = find(scene, marks)
+  var drawing = ""
+  for position in 0..2 * marks.size {
+    drawing.push(if overlaps.any(overlap => overlap.span.has(position)) { '#' } else { '.' })
+  }
+
+  drawing
+}
+
+const pointer = corners([(4, 0), (0, 1), (0, 0)])
+
+test "an overlap lies strictly between two touches" {
+  expect drawn(pointer, box(-9, 2, 9, 9)) == "...#.."
+}
+
+test "an overlap carries on past angle 0" { expect drawn(pointer, box(2, -9, 9, 9)) == "##...#" }
+
+test "a graze is no overlap from outside, and doesn't end one from inside" {
+  expect drawn(pointer, box(-9, 4, 9, 9)) == "...."
+  expect drawn(pointer, box(-9, -9, 9, 4)) == "####"
+}
+
+test "polygons that never touch overlap if one holds the other" {
+  expect drawn(pointer, box(5, -9, 9, 9)) == ".."
+  expect drawn(box(5, -9, 9, 9), box(-1, -1, 1, 1)) == ".."
+  expect drawn(pointer, box(-9, -9, 9, 9)) == "##"
+  expect drawn(box(-9, -9, 9, 9), pointer) == "##"
+}

@@ -20,8 +20,9 @@ pub Flaw is Shown {
 pub data Vertex { at: Vector, corner: Size, edge: Size }
 
 // Returns a simple polygon's vertices in counterclockwise order, without repeats. The grid has to
-// have been made for the points.
+// have been made for those of the points that are finite.
 pub fn vertices(points: [Point], grid: Grid) -> List<Vertex> fails Flaw {
+  if points.find_where(point => not point.is_finite()) is some(i) { fail :corner_not_finite(i) }
   ring = without_repeats(points, grid)
   if ring.size < 3 { fail :too_few_corners }
   check_simple(ring, points)

@@ -1,0 +1,84 @@
+import swing { Invalid, Point, Swing }
+import ../geometry/shapes { box, corners }
+import ./helpers { free_degrees, labeled, pointer, swing_of }
+
+fn free_of(shape: [Point], obstacles: [List<Point>]) -> Text {
+  free_degrees(swing_of(shape, obstacles))
+}
+
+test "with nothing in reach, every angle is free" {
+  expect free_of(pointer, []) == "everywhere"
+  expect free_of(pointer, [box(5, 5, 6, 6)]) == "everywhere"
+}
+
+test "the range around angle 0 is in one piece, and may pass half a turn" {
+  expect free_of(pointer, [box(-9, 2, 9, 9)]) == "-210 to 30"
+  expect free_of(pointer, [box(-9, -9, 9, -2)]) == "-30 to 210"
+}
+
+test "a range that the shape can't turn to is listed too" {
+  expect free_of(pointer, [box(-9, 2, 9, 9), box(-9, -9, 9, -2)]) == "-30 to 30, 150 to 210"
+}
+
+test "a graze doesn't end a range, but the least overlap does" {
+  expect free_of(pointer, [box(-9, 4, 9, 9)]) == "everywhere"
+  expect free_of(pointer, [box(2.4, 3.2, 9, 9)]) == "everywhere"
+  expect free_of(pointer, [box(-9, 3.9999999999999996, 9, 9)]) == "-270 to 90"
+}
+
+test "a graze on paper is a graze, though 0.4 - 0.1 and 0.3 are different floats" {
+  hand = corners([(0.4, 0), (0.1, 0.1), (0.1, 0)])
+  expect Swing(hand, Point(0.1, 0), labeled([box(-1, 0.3, 1, 1)])).free is :everywhere
+}
+
+test "a door may be hinged on a wall, or on its corner" {
+  expect free_of(box(0, 0, 4, 1), [box(-9, -9, 9, 0)]) == "0 to 90"
+  expect free_of(box(0, 0, 4, 1), [box(0, -9, 9, 0)]) == "0 to 180"
+}
+
+test "a square between two walls fits at just four angles" {
+  walls = [box(-9, 1, 9, 9), box(-9, -9, 9, -1)]
+  expect free_of(box(-1, -1, 1, 1), walls) == "0 to 0, 90 to 90, 180 to 180, 270 to 270"
+}
+
+test "a plank that's pivoted on the floor can't tip" {
+  expect free_of(box(-2, 0, 2, 1), [box(-9, -9, 9, 0)]) == "0 to 0"
+}
+
+test "a fork swings as far as the pin between its prongs" {
+  fork = corners([(0, -4), (9, -4), (9, -3), (1, -3), (1, 3), (9, 3), (9, 4), (0, 4)])
+  pin = corners([(6, 0), (5, 0.1), (5, -0.1)])
+  expect free_of(fork, [pin]) == "-30 to 30, 54.26 to 305.74"
+}
+
+test "a shape isn't free while it's wholly inside an obstacle, or around one" {
+  chip = corners([(4, 0), (5, 0), (4, 1)])
+  expect free_of(chip, [box(-9, -9, 9, 0)]) == "0 to 165.96"
+  expect free_of(box(-9, -9, 9, 0), [chip]) == "-165.96 to 0"
+}
+
+test "a shape that starts in overlap is told with what, and where it would be free" {
+  found = swing_of(pointer, [box(3, -9, 9, 9), box(20, 0, 21, 1), box(2, -9, 9, 9)])
+  expect found.overlapping == ["a", "c"]
+  expect free_degrees(found) == "60 to 300"
+  expect swing_of(pointer, [pointer]).overlapping == ["a"]
+  expect free_of(pointer, [box(-9, -9, 9, 9)]) == ""
+}
+
+test "the answer is the same at any scale" {
+  unit = each(1e-310, 1e-9, 1e9, 1e307)
+  shape = pointer.map(point => Point(point.x * unit, point.y * unit))
+  expect free_of(shape, [box(-9.0 * unit, 2.0 * unit, 9.0 * unit, 9.0 * unit)]) == "-210 to 30"
+}
+
+test "bad input is refused by name" {
+  bad = each(F64.nan(), F64.infinity(), -F64.infinity())
+  expect Swing(pointer, Point(0, bad), []) fails :pivot_not_finite
+  expect swing_of(box(0, 0, bad, 1), []) fails :shape(:corner_not_finite(1))
+  expect swing_of(pointer, [box(0, 0, 1, bad)]) fails :obstacle("a", :corner_not_finite(2))
+  expect swing_of([], []) fails :shape(:too_few_corners)
+  expect swing_of(pointer, [pointer, box(0, 2, 9, 2)]) fails :obstacle("b", :too_few_corners)
+}
+
+expect "{Invalid.obstacle("jamb", :edges_meet(0, 2))}"
+  == "the obstacle \"jamb\" isn't a simple polygon: edges 0 and 2 cross, touch or overlap"

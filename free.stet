@@ -1,7 +1,32 @@
 // The angles at which a shape is free, and the stops at their ends.
 
-// The last free angle before an overlap.
-pub data Stop { angle: F64 }
+import ./exact/grid { Point }
+
+pub type Body = shape | obstacle
+
+// A corner of one body, on an edge of the other. Corners are numbered from 0 as they were given,
+// and edge i runs from corner i to the next. `obstacle` is a place in the caller's list.
+pub data Contact {
+  obstacle: Size,
+  label: Text,
+  corner_of: Body,
+  corner: Size,
+  edge: Size,
+  point: Point,
+}
+
+pub Contact is Shown {
+  fn text(self) -> Text {
+    match @corner_of {
+      :shape => "corner {@corner} of the shape on edge {@edge} of {@label}"
+      :obstacle => "corner {@corner} of {@label} on edge {@edge} of the shape"
+    }
+  }
+}
+
+// The last free angle before an overlap, with every contact where that overlap would begin. They
+// are sorted by their fields, in the order above.
+pub data Stop { angle: F64, contacts: List<Contact> } where not contacts.is_empty()
 
 // The shape is free from low to high, and at both. Low stops a clockwise turn, and high a
 // counterclockwise one. If they're equal, the shape fits at that angle but can't turn.

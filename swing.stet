@@ -21,6 +21,8 @@ pub type Flaw = polygon.Flaw
 pub type Free = free.Free
 pub type Range = free.Range
 pub type Stop = free.Stop
+pub type Contact = free.Contact
+pub type Body = free.Body
 
 pub data Obstacle { label: Text, corners: List<Point> }
 
@@ -69,5 +71,7 @@ fn checked_scene(shape: [Point], pivot: Point, obstacles: [Obstacle]) -> Scene f
         fail Invalid.obstacle(obstacle.label, flaw)
       }
     }),
+    labels: obstacles.map(obstacle => obstacle.label),
+    grid: units,
   }
 }

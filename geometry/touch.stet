@@ -37,6 +37,17 @@ pub fn Pair.rotation(self, touch: Touch) -> Rotation {
   }
 }
 
+// Returns where the touch happens. The obstacle stays still, so that's its spot.
+pub fn Pair.location(self, touch: Touch) -> Location {
+  radius = match (touch.shape, touch.obstacle) {
+    (:corner(corner), _) => @shape.edges[corner].start_radius
+    (_, :corner(corner)) => @obstacle.edges[corner].start_radius
+    else => panic("every touch has a corner")
+  }
+
+  @obstacle.locate(touch.obstacle, radius)
+}
+
 fn rotation_onto(fixed: Outline, spot: Spot, moving: Outline, corner: Size) -> Rotation {
   edge = moving.edges[corner]
   fixed.locate(spot, edge.start_radius).rotation_from(edge.start.at)

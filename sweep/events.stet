@@ -1,5 +1,6 @@
 // Every touch in a full turn, in order of angle.
 
+import ../exact/grid { Grid }
 import ../exact/rotation { Rotation }
 import ../geometry/meeting { Meeting }
 import ../geometry/outline { Outline }
@@ -9,7 +10,8 @@ import ../geometry/touch { Pair, Touch }
 // their floats, and closer ones exactly.
 const too_close_for_floats = 1e-12
 
-pub data Scene { shape: Outline, obstacles: List<Outline> }
+pub data Scene { shape: Outline, obstacles: List<Outline>, labels: List<Text>, grid: Grid }
+  where labels.size == obstacles.size
 
 pub data Event { obstacle: Size, touch: Touch, meeting: Meeting, radians: F64 }
 

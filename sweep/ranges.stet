@@ -1,6 +1,7 @@
 // Turns the gaps between overlaps into ranges of angle.
 
 import ../free { Free, Range, Stop }
+import ./contacts
 import ./events { Mark, Scene }
 import ./spans { Span }
 
@@ -28,7 +29,13 @@ pub fn from_gaps(scene: Scene, marks: [Mark], gaps: [Span]) -> Free {
 
     last = (gap.end - 1) / 2
     high = max(scene.rotation(marks[last][0]).radians(), low)
-    ranges.push(Range { low: Stop { angle: low }, high: Stop { angle: high } })
+    ranges.push(Range {
+      low: Stop { angle: low, contacts: contacts.blocking(scene, marks[first], :clockwise) },
+      high: Stop {
+        angle: high,
+        contacts: contacts.blocking(scene, marks[last], :counterclockwise),
+      },
+    })
   }
 
   :ranges(ranges)

@@ -1,0 +1,137 @@
+// Random scenes on a small grid, where grazes, flat edges, shared corners and ties are common.
+
+import math { tau }
+import random { Rng }
+import swing { Body, Point, Stop, Swing }
+import ./helpers { labeled, swing_of }
+import ./model { Angle, Dot, Polygon, Spot }
+
+data Scene { shape: Polygon, obstacles: List<Polygon> }
+
+// In scenes this small, every range and every overlap is wider than this.
+const nudge = 2e-6
+
+fn random_dots(edit rng: Rng) -> Polygon {
+  (x, y, size) = (rng.between(-4, 4), rng.between(-4, 4), rng.between(1, 4))
+  dots = List.filled_by(rng.between(3, 8), _ => {
+    Dot { x: x + rng.between(-size, size), y: y + rng.between(-size, size) }
+  })
+
+  if rng.chance(0.9) { return dots }
+  [dots[0], Dot { x: dots[0].x, y: dots[1].y }, dots[1], Dot { x: dots[1].x, y: dots[0].y }]
+}
+
+fn random_polygon(edit rng: Rng) -> Polygon {
+  loop {
+    dots = random_dots(edit rng)
+    if model.is_simple(dots) { return dots }
+  }
+}
+
+// Most scenes have room for the shape at some angle, and are crowded so that it's a tight fit.
+fn random_scene(edit rng: Rng) -> Scene {
+  shape = random_polygon(edit rng)
+  (has_room, room) = (rng.chance(0.8), Angle { rise: rng.between(-1, 2), run: 1 })
+  obstacles = List.filled_by(rng.between(1, 8), _ => random_polygon(edit rng))
+  Scene {
+    shape,
+    obstacles: obstacles.filter(other => not (has_room and model.overlaps(shape, other, room))),
+  }
+}
+
+fn points(polygon: Polygon) -> List<Point> { polygon.map(dot => Point(F64(dot.x), F64(dot.y))) }
+
+fn Scene.is_free(self, angle: Angle) -> Bool {
+  not @obstacles.any(obstacle => model.overlaps(@shape, obstacle, angle))
+}
+
+fn is_listed(found: Swing, radians: F64) -> Bool {
+  :ranges(ranges) = found.free else return true
+  ranges.any(range => {
+    (radians - range.low.angle + 1e-13).floor_mod(tau) <= range.high.angle - range.low.angle + 2e-13
+  })
+}
+
+data Expected { obstacle: Int, corner_of: Body, corner: Int, edge: Int, spot: Spot }
+
+// Returns each corner that's on an opposing edge, where overlap appears after a little more turn.
+fn Scene.contacts(self, radians: F64, beyond: Angle) -> List<Expected> {
+  var contacts = List<Expected>()
+  moving = model.turned(@shape, radians)
+  for obstacle, polygon in @obstacles {
+    fixed = model.turned(polygon, 0.0)
+    for (corner_of, own, other) in [(Body.shape, moving, fixed), (Body.obstacle, fixed, moving)] {
+      for corner, spot in own {
+        if spot == Spot { x: 0.0, y: 0.0 } { continue }  // A corner on the pivot is never named.
+        for edge in 0..other.size {
+          if spot.is_on_edge(other, edge) and model.overlaps_near(spot, @shape, polygon, beyond) {
+            contacts.push(Expected { obstacle, corner_of, corner, edge, spot })
+          }
+        }
+      }
+    }
+  }
+
+  contacts
+}
+
+fn Scene.check_stop(self, stop: Stop, onward: F64) {
+  expected = @contacts(stop.angle, Angle.near(stop.angle + onward))
+  expect stop.contacts.map(
+    one => (Int(one.obstacle), one.corner_of, Int(one.corner), Int(one.edge))
+  ) == expected.map(one => (one.obstacle, one.corner_of, one.corner, one.edge))
+  for i, contact in stop.contacts {
+    expect (contact.point.x - expected[i].spot.x).hypot(contact.point.y - expected[i].spot.y)
+      < 1e-13
+  }
+}
+
+fn Scene.check(self) {
+  obstacles = @obstacles.map(points)
+  found = swing_of(points(@shape), obstacles)
+
+  var overlapping = List<Text>()
+  for i, obstacle in labeled(obstacles) {
+    if model.overlaps(@shape, @obstacles[i], Angle { rise: 0, run: 1 }) {
+      overlapping.push(obstacle.label)
+    }
+  }
+
+  expect found.overlapping == overlapping
+
+  // These angles bring grid points onto grid points, so they find the ranges that have no width.
+  for rise in 0..=5 {
+    for run in -5..=5 {
+      angle = Angle { rise, run }
+      if rise.gcd(run) == 1 { expect is_listed(found, angle.radians()) == @is_free(angle) }
+    }
+  }
+
+  :ranges(ranges) = found.free else return
+  for range in ranges {
+    @check_stop(range.low, -nudge)
+    @check_stop(range.high, nudge)
+    (low, high) = (range.low.angle, range.high.angle)
+    expect low == high
+      or [low + nudge, (low + high) / 2.0, high - nudge].all(inside => @is_free(Angle.near(inside)))
+  }
+}
+
+test "ranges, stops and contacts agree with the model" {
+  var rng = random.new(u64(each(0..20)))
+  for _ in 0..100 { random_scene(edit rng).check() }
+}
+
+test "a polygon is accepted just if the model finds it simple" {
+  var rng = random.new(1)
+  for _ in 0..5000 {
+    dots = random_dots(edit rng)
+    var distinct = dots + [dots[0]]
+    distinct.dedup()
+    if model.is_simple(distinct[1..]) {
+      expect swing_of(points(dots), []).free is :everywhere
+    } else {
+      expect swing_of(points(dots), []) fails :shape(_)
+    }
+  }
+}

@@ -35,3 +35,8 @@ pub data Range { low: Stop, high: Stop } where low.angle <= high.angle
 // The ranges are in rising order, and there may be none. If angle 0 is free, it's in the first,
 // whose low end is 0 or negative. Every other range lies between 0 and a full turn.
 pub type Free = everywhere | ranges(List<Range>)
+
+// Where a turn ended. `stopped_by` is empty just if the whole turn was made.
+pub data Turn { angle: F64, stopped_by: List<Contact> }
+
+pub fn Range.has(self, angle: F64) -> Bool { @low.angle <= angle <= @high.angle }

@@ -6,8 +6,10 @@
 
 pub module
 
+import math { tau }
 import ./exact/grid { Grid }
 import ./free
+import ./geometry/meeting
 import ./geometry/outline { Outline }
 import ./geometry/polygon
 import ./sweep/events { Scene }
@@ -23,6 +25,8 @@ pub type Range = free.Range
 pub type Stop = free.Stop
 pub type Contact = free.Contact
 pub type Body = free.Body
+pub type Turn = free.Turn
+pub type Direction = meeting.Direction
 
 pub data Obstacle { label: Text, corners: List<Point> }
 
@@ -35,6 +39,17 @@ pub Invalid is Shown {
       :pivot_not_finite => "the pivot isn't finite"
       :shape(flaw) => "the shape isn't a simple polygon: {flaw}"
       :obstacle(label, flaw) => "the obstacle \"{label}\" isn't a simple polygon: {flaw}"
+    }
+  }
+}
+
+pub type Refused = starts_in_overlap | angle_not_finite
+
+pub Refused is Shown {
+  fn text(self) -> Text {
+    match self {
+      :starts_in_overlap => "the shape overlaps an obstacle before it turns"
+      :angle_not_finite => "an angle isn't finite"
     }
   }
 }
@@ -60,6 +75,66 @@ pub fn Swing.new(shape: [Point], pivot: Point, obstacles: [Obstacle]) -> Swing f
   }
 }
 
+// Returns what first stops a turn from the angle `start`, or none if the shape can spin forever.
+pub fn Swing.first_stop(self, direction: Direction, start: F64 = 0.0) -> Stop? fails Refused {
+  claim if succeeds { (result is none) == (@free is :everywhere) }
+  claim if start.is_finite() and @range_with(start) is some(range) {
+    succeeds
+      and identical(result, some(if direction is :clockwise { range.low } else { range.high }))
+  }
+
+  if not start.is_finite() { fail :angle_not_finite }
+  :ranges(listed) = @free else return none
+  (index, _) = place_among(listed, start)
+  match direction {
+    :clockwise => listed[index].low
+    :counterclockwise => listed[index].high
+  }
+}
+
+// Turns from the angle `start` by any amount, or as far as the shape can go. To turn it again, pass
+// the angle where it ended as the next start. That's exact, unlike rotating its corners yourself.
+pub fn Swing.turn(self, amount: F64, start: F64 = 0.0) -> Turn fails Refused {
+  // However large the turn is, the shape never leaves the range that it starts in.
+  claim if succeeds and @range_with(start) is some(range) {
+    range.low.angle <= result.angle <= range.high.angle
+  }
+
+  // A turn that fits is made in full. Any other ends at the stop that it was heading for.
+  claim if (start + amount).is_finite() and @range_with(start) is some(range) {
+    succeeds
+      and if start + amount > range.high.angle {
+        ends_at(result, range.high)
+      } else if start + amount < range.low.angle {
+        ends_at(result, range.low)
+      } else {
+        result.angle == start + amount and result.stopped_by.is_empty()
+      }
+  }
+
+  if not (start + amount).is_finite() { fail :angle_not_finite }
+  :ranges(listed) = @free else return Turn { angle: start + amount, stopped_by: [] }
+  (index, listed_start) = place_among(listed, start)
+  Range { low, high } = listed[index]
+  target = listed_start + amount
+  if target > high.angle { return Turn { angle: high.angle, stopped_by: high.contacts } }
+  if target < low.angle { return Turn { angle: low.angle, stopped_by: low.contacts } }
+  Turn { angle: target, stopped_by: [] }
+}
+
+// Returns which range an angle is in, and the angle as that range has it, which may differ by some
+// whole turns.
+fn place_among(listed: [Range], angle: F64) -> (Size, F64) fails Refused {
+  if listed.find_where(range => range.has(angle)) is some(index) { return (index, angle) }
+
+  wrapped = angle.floor_mod(tau)
+  for same in [wrapped, wrapped - tau] {
+    if listed.find_where(range => range.has(same)) is some(index) { return (index, same) }
+  }
+
+  fail :starts_in_overlap
+}
+
 fn checked_scene(shape: [Point], pivot: Point, obstacles: [Obstacle]) -> Scene fails Invalid {
   if not pivot.is_finite() { fail :pivot_not_finite }
   points = shape + obstacles.flat_map(obstacle => obstacle.corners)
@@ -74,4 +149,15 @@ fn checked_scene(shape: [Point], pivot: Point, obstacles: [Obstacle]) -> Scene f
     labels: obstacles.map(obstacle => obstacle.label),
     grid: units,
   }
+}
+
+// The claims' own terms.
+
+spec fn Swing.range_with(self, angle: F64) -> Range? {
+  :ranges(listed) = @free else return none
+  listed.first_where(range => range.low.angle <= angle <= range.high.angle)
+}
+
+spec fn ends_at(turn: Turn, stop: Stop) -> Bool {
+  turn.angle == stop.angle and identical(turn.stopped_by, stop.contacts)
 }

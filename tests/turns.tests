@@ -1,0 +1,91 @@
+import math { pi, tau }
+import swing { Turn }
+import ../geometry/shapes { box, corners }
+import ./helpers { degrees, pointer, swing_of }
+
+const corridor = [box(-9, 2, 9, 9), box(-9, -9, 9, -2)]
+
+fn outcome(turn: Turn) -> Text {
+  "{degrees(turn.angle)}" + turn.stopped_by.map(contact => " on {contact.label}").join("")
+}
+
+test "the first stop is found either way" {
+  found = swing_of(pointer, corridor)
+  expect found.first_stop(:counterclockwise).map(stop => degrees(stop.angle)) == 30.0
+  expect found.first_stop(:clockwise).map(stop => degrees(stop.angle)) == -30.0
+  expect found.first_stop(:clockwise, start: pi).map(stop => degrees(stop.angle)) == 150.0
+}
+
+test "a shape that only grazes spins forever" {
+  found = swing_of(pointer, [box(-9, 4, 9, 9)])
+  expect found.first_stop(each(:clockwise, :counterclockwise)) is none
+  expect found.turn(100.0, start: 1.0) == Turn { angle: 101.0, stopped_by: [] }
+}
+
+test "a turn that ends just in contact is made in full" {
+  found = swing_of(pointer, corridor)
+  limit = found.turn(1.0).angle
+  expect outcome(found.turn(limit)) == "30"
+  expect outcome(found.turn(limit.nextafter(1.0))) == "30 on a"
+}
+
+test "a shape that starts in contact turns away, but not further in" {
+  found = swing_of(pointer, [box(1, -9, 9, 0)])
+  expect outcome(found.turn(pi / 2.0)) == "90"
+  expect outcome(found.turn(0.0)) == "0"
+  expect outcome(found.turn(-1e-300)) == "0 on a on a"  // It lies flat.
+}
+
+test "a turn can start where the last one was stopped" {
+  found = swing_of(pointer, corridor)
+  stopped = found.turn(2.0).angle
+  expect outcome(found.turn(0.1, start: stopped)) == "30 on a"
+  expect outcome(found.turn(-pi / 4.0, start: stopped)) == "-15"
+  expect outcome(found.turn(-pi, start: stopped)) == "-30 on b"
+}
+
+test "a hair stops a needle, however large the turn" {
+  // The two overlap for about 1e-300 radians, which is far less than a float near 90 degrees shows.
+  found = swing_of(box(1, 0, 4, 1e-300), [box(-1e-300, 2, 0, 3), box(0, -3, 1e-300, -2)])
+  amount = each(2.0, tau, 1e6 * tau, F64.max_value())
+  ahead = found.turn(amount)
+  expect outcome(ahead) == "90 on a"
+  expect outcome(found.turn(amount, start: ahead.angle)) == "90 on a"
+  expect outcome(found.turn(-amount)) == "-90 on b"
+
+  // A needle that reaches the hair from the far side stays on that side.
+  behind = found.turn(-amount, start: pi)
+  expect outcome(found.turn(-amount, start: behind.angle)) == "90 on a"
+  expect outcome(found.turn(amount + 2.0, start: behind.angle)) == "270 on b"
+}
+
+test "one hair leaves the needle a full turn, and no more" {
+  found = swing_of(box(1, 0, 4, 1e-300), [box(2, -1e-300, 3, 0)])
+  around = found.turn(7.0)
+  expect outcome(around) == "360 on a"
+  expect outcome(found.turn(1.0, start: around.angle)) == "360 on a"
+  expect outcome(found.turn(-7.0, start: around.angle)) == "0 on a on a"  // It lies flat.
+}
+
+test "a start may be whole turns away from its range" {
+  found = swing_of(pointer, corridor)
+  laps = each(-3.0, -1.0, 1.0, 50.0) * tau
+  expect outcome(found.turn(-pi / 18.0, start: laps - pi / 18.0)) == "-20"
+  expect outcome(found.turn(1.0, start: laps + pi)) == "210 on b"
+}
+
+test "a turn from an overlap is refused, however slight the overlap" {
+  expect swing_of(pointer, corridor).turn(0.0, start: 1.0) fails :starts_in_overlap
+  found = swing_of(box(0, 0, 4, 1), [each(box(2, -1, 3, 1e-300), box(2, 0.9999999999999999, 3, 2))])
+  expect found.overlapping == ["a"]
+  expect found.turn(each(-1.0, 1.0)) fails :starts_in_overlap
+  expect found.first_stop(:clockwise) fails :starts_in_overlap
+}
+
+test "an angle that isn't finite is refused" {
+  found = swing_of(pointer, corridor[..each(0, 2)])
+  bad = each(F64.nan(), F64.infinity(), -F64.infinity())
+  expect found.turn(bad) fails :angle_not_finite
+  expect found.turn(1.0, start: bad) fails :angle_not_finite
+  expect found.first_stop(:clockwise, start: bad) fails :angle_not_finite
+}

@@ -1,0 +1,38 @@
+// Times a few large scenes. Their coordinates use all 17 digits, as computed ones do.
+
+import math { tau }
+import swing { Obstacle, Point, Swing }
+
+const origin = Point(0, 0)
+
+fn around(center: Point, radius: F64, step: Int, steps: Int) -> Point {
+  angle = tau * F64(step) / F64(steps)
+  Point(center.x + radius * angle.cos(), center.y + radius * angle.sin())
+}
+
+fn gear(center: Point, inner: F64, outer: F64, corners: Size) -> List<Point> {
+  List.filled_by(corners, i => around(center, if i % 2 == 0 { outer } else { inner }, i, corners))
+}
+
+fn time(name: Str, shape: [Point], polygons: [List<Point>]) {
+  obstacles = polygons.map(corners => Obstacle { label: "obstacle", corners })
+  start = Clock.monotonic()
+  found = Swing(shape, origin, obstacles)
+  free = if found.free is :ranges(ranges) { "in {ranges.size} ranges" } else { "everywhere" }
+  Console.print("{name}: {(Clock.monotonic() - start).ms()} ms, free {free}")
+}
+
+fn main() {
+  arm = [Point(0, -1e-5), Point(10, 0), Point(0, 1e-5)]
+  posts = List.filled_by(10_000, i => gear(around(origin, 5, i, 10_000), 1e-4, 1e-4, 4))
+  time("an arm among 10,000 posts", arm, posts)
+  time("a cam and a roller, of 10,000 corners each", gear(Point(1, 0), 2, 2, 10_000), [
+    gear(Point(-3, 0), 1, 1, 10_000),
+  ])
+  time("meshed gears, of 500 corners each", gear(origin, 9.8, 10, 500), [
+    gear(Point(19.9, 0), 9.8, 10, 500),
+  ])
+  time("gears on one axle, of 500 corners each", gear(origin, 5, 10, 500), [
+    gear(origin, 6, 11, 500),
+  ])
+}

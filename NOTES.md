@@ -16,3 +16,9 @@
 ## Other rules
 - A graze that happens at the very angle of a stop isn't one of that stop's contacts.
 - A corner that's on the pivot never moves, so it's never named in a contact.
+- A point that's repeated in a row, as in a closed ring, is one corner with the lowest of its numbers. Other corners and edges keep theirs.
+- Obstacles may share a label.
+- A stop's contacts are sorted by obstacle, then the shape's corners before the obstacle's, then by corner and edge.
+- A turn that ends exactly at a stop's angle is made in full, and isn't called stopped.
+- A `start` that's in no listed range is moved by whole turns of the float `tau` to find one, and the answer is in that range's angles.
+- Two ranges never share a float. If the overlap between them is too thin for floats to show, the second begins one float later.

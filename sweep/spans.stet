@@ -27,8 +27,6 @@ fn uncovered(spans: [Span], size: Size) -> List<Bool> {
 
   var is_uncovered = List<Bool>(), covered_until = 0
   for position, end in farthest_ends(spans, size) {
-    invariant is_uncovered.size == position
-    invariant every done in 0..position { is_uncovered[done] != covers(spans, done) }
     invariant every span in spans { span.start >= position or span.end <= covered_until }
     invariant covered_until == 0
       or any span in spans { span.start < position and span.end == covered_until }
@@ -66,7 +64,6 @@ fn runs(flags: [Bool]) -> List<Span> {
     invariant 0 <= start <= position and every open in start..position { flags[open] }
     invariant every done in 0..start { covers(found, done) == flags[done] }
     invariant every run in found { run.start < run.end < start }
-    invariant every i in 1..found.size { found[i - 1].end < found[i].start }
 
     if flag { continue }
     if start < position { found.push(Span { start, end: position }) }

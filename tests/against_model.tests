@@ -1,43 +1,14 @@
-// Random scenes on a small grid, where grazes, flat edges, shared corners and ties are common.
+// Scenes with small whole coordinates and a pivot at the origin, against the exact model.
 
 import math { tau }
-import random { Rng }
+import random
 import swing { Body, Point, Stop, Swing }
 import ./helpers { labeled, swing_of }
-import ./model { Angle, Dot, Polygon, Spot }
-
-data Scene { shape: Polygon, obstacles: List<Polygon> }
+import ./model { Angle, Polygon, Spot }
+import ./random_scenes { Scene, random_dots, random_scene }
 
 // In scenes this small, every range and every overlap is wider than this.
 const nudge = 2e-6
-
-fn random_dots(edit rng: Rng) -> Polygon {
-  (x, y, size) = (rng.between(-4, 4), rng.between(-4, 4), rng.between(1, 4))
-  dots = List.filled_by(rng.between(3, 8), _ => {
-    Dot { x: x + rng.between(-size, size), y: y + rng.between(-size, size) }
-  })
-
-  if rng.chance(0.9) { return dots }
-  [dots[0], Dot { x: dots[0].x, y: dots[1].y }, dots[1], Dot { x: dots[1].x, y: dots[0].y }]
-}
-
-fn random_polygon(edit rng: Rng) -> Polygon {
-  loop {
-    dots = random_dots(edit rng)
-    if model.is_simple(dots) { return dots }
-  }
-}
-
-// Most scenes have room for the shape at some angle, and are crowded so that it's a tight fit.
-fn random_scene(edit rng: Rng) -> Scene {
-  shape = random_polygon(edit rng)
-  (has_room, room) = (rng.chance(0.8), Angle { rise: rng.between(-1, 2), run: 1 })
-  obstacles = List.filled_by(rng.between(1, 8), _ => random_polygon(edit rng))
-  Scene {
-    shape,
-    obstacles: obstacles.filter(other => not (has_room and model.overlaps(shape, other, room))),
-  }
-}
 
 fn points(polygon: Polygon) -> List<Point> { polygon.map(dot => Point(F64(dot.x), F64(dot.y))) }
 

@@ -40,24 +40,30 @@ pub fn is_simple(polygon: Polygon) -> Bool {
   polygon.size >= 3
 }
 
-// Clips one ear after another. Each triangle is counterclockwise.
-fn triangles(polygon: Polygon) -> List<Polygon> {
-  var area: i128 = 0
-  for i in 2..polygon.size { area += side(polygon[0], polygon[i - 1], polygon[i]) }
-  var rest = if area > 0 { polygon } else { polygon.reversed() }
-  var ears = List<Polygon>()
+// Clips one ear after another from a counterclockwise ring of corners. `sign` gives the sign of
+// `side` for three of them.
+pub fn ears(take rest: List<Int>, sign: fn(Int, Int, Int) -> Int) -> List<List<Int>> {
+  var found = List<List<Int>>()
   while rest.size >= 3 {
     (a, b, c) = (rest[0], rest[1], rest[2])
-    is_empty =
-      rest[3..].all(dot => side(a, b, dot) < 0 or side(b, c, dot) < 0 or side(c, a, dot) < 0)
-    if side(a, b, c) > 0 and is_empty {
-      ears.push([a, rest.remove(1), c])
+    is_empty = rest[3..].all(i => sign(a, b, i) < 0 or sign(b, c, i) < 0 or sign(c, a, i) < 0)
+    if sign(a, b, c) > 0 and is_empty {
+      found.push([a, rest.remove(1), c])
     } else {
       rest = rest[1..] + [a]
     }
   }
 
-  ears
+  found
+}
+
+// Each triangle is counterclockwise.
+fn triangles(polygon: Polygon) -> List<Polygon> {
+  var area: i128 = 0
+  for i in 2..polygon.size { area += side(polygon[0], polygon[i - 1], polygon[i]) }
+  ring = if area > 0 { polygon } else { polygon.reversed() }
+  ears(List.filled_by(ring.size, i => i), (a, b, c) => Int(side(ring[a], ring[b], ring[c])).sign())
+    .map(ear => ear.map(i => ring[i]))
 }
 
 fn has_separating_edge(triangle: Polygon, other: Polygon) -> Bool {

@@ -1,0 +1,34 @@
+// Random scenes on a small grid, where grazes, flat edges, shared corners and ties are common.
+
+import random { Rng }
+import ./model { Angle, Dot, Polygon }
+
+pub data Scene { shape: Polygon, obstacles: List<Polygon> }
+
+pub fn random_dots(edit rng: Rng) -> Polygon {
+  (x, y, size) = (rng.between(-4, 4), rng.between(-4, 4), rng.between(1, 4))
+  dots = List.filled_by(rng.between(3, 8), _ => {
+    Dot { x: x + rng.between(-size, size), y: y + rng.between(-size, size) }
+  })
+
+  if rng.chance(0.9) { return dots }
+  [dots[0], Dot { x: dots[0].x, y: dots[1].y }, dots[1], Dot { x: dots[1].x, y: dots[0].y }]
+}
+
+fn random_polygon(edit rng: Rng) -> Polygon {
+  loop {
+    dots = random_dots(edit rng)
+    if model.is_simple(dots) { return dots }
+  }
+}
+
+// Most scenes have room for the shape at some angle, and are crowded so that it's a tight fit.
+pub fn random_scene(edit rng: Rng) -> Scene {
+  shape = random_polygon(edit rng)
+  (has_room, room) = (rng.chance(0.8), Angle { rise: rng.between(-1, 2), run: 1 })
+  obstacles = List.filled_by(rng.between(1, 8), _ => random_polygon(edit rng))
+  Scene {
+    shape,
+    obstacles: obstacles.filter(other => not (has_room and model.overlaps(shape, other, room))),
+  }
+}

@@ -127,8 +127,9 @@ pub fn Swing.turn(self, amount: F64, start: F64 = 0.0) -> Turn fails Refused {
 fn place_among(listed: [Range], angle: F64) -> (Size, F64) fails Refused {
   if listed.find_where(range => range.has(angle)) is some(index) { return (index, angle) }
 
-  wrapped = angle.floor_mod(tau)
-  for same in [wrapped, wrapped - tau] {
+  // Unlike `floor_mod`, `%` never rounds, so an angle that's just below 0 doesn't become 0.
+  rest = angle % tau
+  for same in [rest, if rest < 0.0 { rest + tau } else { rest - tau }] {
     if listed.find_where(range => range.has(same)) is some(index) { return (index, same) }
   }
 

@@ -89,3 +89,18 @@ test "an angle that isn't finite is refused" {
   expect found.turn(1.0, start: bad) fails :angle_not_finite
   expect found.first_stop(:clockwise, start: bad) fails :angle_not_finite
 }
+
+test "a start that's one float outside its range is refused" {
+  resting = swing_of(box(0, 0, 4, 1), [box(-9, -9, 9, 0)])
+  expect resting.turn(1.0, start: each(-5e-324, -1e-17)) fails :starts_in_overlap
+
+  found = swing_of(pointer, [box(-9, -9, 9, each(-0.1, -1.0, -2.0, -3.0))])
+  outside = found.turn(-2.0).angle.nextafter(-9.0)
+  expect found.turn(1.0, start: outside) fails :starts_in_overlap
+}
+
+test "a start that's just behind a hair doesn't jump over it" {
+  found = swing_of(box(1, 0, 4, 1e-300), [box(2, -1e-300, 3, 0)])
+  expect outcome(found.turn(1.0, start: -1e-17)) == "360 on a"
+  expect outcome(found.turn(-1.0, start: -1e-17)) == "302.7"
+}

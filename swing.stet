@@ -77,10 +77,15 @@ pub fn Swing.new(shape: [Point], pivot: Point, obstacles: [Obstacle]) -> Swing f
 
 // Returns what first stops a turn from the angle `start`, or none if the shape can spin forever.
 pub fn Swing.first_stop(self, direction: Direction, start: F64 = 0.0) -> Stop? fails Refused {
-  claim if succeeds { (result is none) == (@free is :everywhere) }
-  claim if start.is_finite() and @range_with(start) is some(range) {
+  claim if not start.is_finite() {
+    fails :angle_not_finite
+  } else if @free is :everywhere {
+    succeeds and result is none
+  } else if @range_with(@listed_angle(start)) is some(range) {
     succeeds
       and identical(result, some(if direction is :clockwise { range.low } else { range.high }))
+  } else {
+    fails :starts_in_overlap
   }
 
   if not start.is_finite() { fail :angle_not_finite }
@@ -95,21 +100,34 @@ pub fn Swing.first_stop(self, direction: Direction, start: F64 = 0.0) -> Stop? f
 // Turns from the angle `start` by any amount, or as far as the shape can go. To turn it again, pass
 // the angle where it ended as the next start. That's exact, unlike rotating its corners yourself.
 pub fn Swing.turn(self, amount: F64, start: F64 = 0.0) -> Turn fails Refused {
+  spec from = @listed_angle(start)
+
   // However large the turn is, the shape never leaves the range that it starts in.
-  claim if succeeds and @range_with(start) is some(range) {
+  claim if succeeds and @range_with(from) is some(range) {
     range.low.angle <= result.angle <= range.high.angle
   }
 
+  // No turn ends at an angle that isn't free.
+  claim if succeeds {
+    @free is :everywhere or @range_with(result.angle) is not none
+  }
+
   // A turn that fits is made in full. Any other ends at the stop that it was heading for.
-  claim if (start + amount).is_finite() and @range_with(start) is some(range) {
+  claim if not (start + amount).is_finite() {
+    fails :angle_not_finite
+  } else if @free is :everywhere {
+    succeeds and is_full(result, start + amount)
+  } else if @range_with(from) is some(range) {
     succeeds
-      and if start + amount > range.high.angle {
+      and if from + amount > range.high.angle {
         ends_at(result, range.high)
-      } else if start + amount < range.low.angle {
+      } else if from + amount < range.low.angle {
         ends_at(result, range.low)
       } else {
-        result.angle == start + amount and result.stopped_by.is_empty()
+        is_full(result, from + amount)
       }
+  } else {
+    fails :starts_in_overlap
   }
 
   if not (start + amount).is_finite() { fail :angle_not_finite }
@@ -157,6 +175,18 @@ fn checked_scene(shape: [Point], pivot: Point, obstacles: [Obstacle]) -> Scene f
 spec fn Swing.range_with(self, angle: F64) -> Range? {
   :ranges(listed) = @free else return none
   listed.first_where(range => range.low.angle <= angle <= range.high.angle)
+}
+
+// An angle that's in no range stands for one that's whole turns away, within a turn of 0. There's
+// one of those on each side of 0, and the angle's own side comes first.
+spec fn Swing.listed_angle(self, angle: F64) -> F64 {
+  if @range_with(angle) is not none { return angle }
+  if @range_with(angle % tau) is not none { return angle % tau }
+  if angle % tau < 0.0 { angle % tau + tau } else { angle % tau - tau }
+}
+
+spec fn is_full(turn: Turn, target: F64) -> Bool {
+  turn.angle == target and turn.stopped_by.is_empty()
 }
 
 spec fn ends_at(turn: Turn, stop: Stop) -> Bool {

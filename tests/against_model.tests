@@ -2,7 +2,7 @@
 
 import math { tau }
 import random
-import swing { Body, Point, Stop, Swing }
+import swing { Body, Point, Range, Stop, Swing }
 import ./helpers { labeled, swing_of }
 import ./model { Angle, Polygon, Spot }
 import ./random_scenes { Scene, random_dots, random_scene }
@@ -85,6 +85,20 @@ fn Scene.check(self) {
     (low, high) = (range.low.angle, range.high.angle)
     expect low == high
       or [low + nudge, (low + high) / 2.0, high - nudge].all(inside => @is_free(Angle.near(inside)))
+    check_laps(found, range)
+  }
+}
+
+// A start that's whole turns away is in the same range, or is refused if it's just outside.
+fn check_laps(found: Swing, range: Range) {
+  (low, high) = (range.low.angle, range.high.angle)
+  for laps in [-1000.0, -2.0, -1.0, 0.0, 1.0, 2.0, 1000.0] {
+    expect found.turn(0.0, start: low - nudge + laps * tau) fails :starts_in_overlap
+    expect found.turn(0.0, start: high + nudge + laps * tau) fails :starts_in_overlap
+    if low == high { continue }
+    for inside in [low + nudge, high - nudge] {
+      expect found.turn(0.0, start: inside + laps * tau).angle.is_near(inside, 1e-11)
+    }
   }
 }
 

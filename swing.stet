@@ -68,7 +68,8 @@ pub fn Swing.new(shape: [Point], pivot: Point, obstacles: [Obstacle]) -> Swing f
   marks = scene.marks()
   found = overlaps.find(scene, marks)
   gaps = spans.gaps(found.map(overlap => overlap.span), 2 * marks.size)
-  at_start = Set.of(found.filter(overlap => overlap.span.has(0)).map(overlap => overlap.obstacle))
+  at_start =
+    Set.of(found.filter(overlap => overlap.span.has(0)).map(overlap => overlap.cause.obstacle))
   Swing {
     free: ranges.from_gaps(scene, marks, gaps),
     overlapping: at_start.keys().sorted().map(index => obstacles[index].label),

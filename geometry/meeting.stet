@@ -43,6 +43,9 @@ pub fn Meeting.blocks(self, direction: Direction) -> Bool {
 
 // Whether the rays' edges cross each other after the least counterclockwise turn.
 pub fn will_cross(moving: Ray, fixed: Ray) -> Bool {
+  claim moving.bearing == fixed.bearing
+    or result == slides_into(moving.bearing, fixed.bearing, :counterclockwise)
+
   // Edges that lie along each other open like scissors, about their nearest point to the pivot.
   if moving.bearing == fixed.bearing { return moving.dips and fixed.dips }
   is_behind(moving.bearing, fixed.bearing, :counterclockwise)

@@ -169,13 +169,21 @@ pub fn Outline.locate(self, spot: Spot, radius: Integer) -> Location {
   }
 }
 
+// Whether one polygon holds the other, given that their outlines touch at no angle. A circle about
+// the pivot then separates them, and the outer polygon holds either all of that circle or none of
+// it.
+pub fn Outline.nests_with(self, other: Outline) -> Bool {
+  outer = if @outer_radius().compare(other.outer_radius()) > 0 { self } else { other }
+  outer.surrounds_pivot()
+}
+
 // The radius of the corner that's farthest from the pivot.
-pub fn Outline.outer_radius(self) -> Integer {
+fn Outline.outer_radius(self) -> Integer {
   @edges[@corners_by_radius[@edges.size - 1]].start_radius
 }
 
 // Whether the pivot is inside. It mustn't be on the outline itself.
-pub fn Outline.surrounds_pivot(self) -> Bool {
+fn Outline.surrounds_pivot(self) -> Bool {
   // This counts the edges that cross the positive x axis.
   crossings = @edges.count(edge => {
     starts_below = edge.start.at.y.negative

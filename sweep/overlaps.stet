@@ -6,63 +6,170 @@
 // Two polygons overlap if two of their edges cross. If none do, and the outlines touch, they
 // overlap just if the wedges at some touch do. That overlap lasts until the two next touch.
 
-import ../geometry/meeting { Ray, will_cross }
+part proofs/overlaps
+
+import ../geometry/meeting { Ray, Wedge, will_cross }
 import ./events { Event, Mark, Scene }
 import ./spans { Span }
 
-pub data Overlap { obstacle: Size, span: Span }
-
 // A crossing has the shape's edge, and then the obstacle's.
-type Reason = crossing(Size, Size) | wedges
-data Cause { obstacle: Size, reason: Reason }
+pub type Reason = crossing(Size, Size) | wedges | nesting
+pub data Cause { obstacle: Size, reason: Reason }
+pub data Overlap { cause: Cause, span: Span }
 
 // `open` has the position where each overlap that hasn't ended yet began.
 type Tracker { open: Map<Cause, Size> = Map(), ended: List<Overlap> = [] }
 
 // The spans may cover each other, and are in no particular order.
 pub fn find(scene: Scene, marks: [Mark]) -> List<Overlap> {
-  full_turn = 2 * marks.size
-  var tracker = Tracker {}
+  proved require marks.size > 0
+
+  // A position is in some span just if an overlap has begun and no touch has ended it since.
+  claim every position in 0..2 * marks.size {
+    (any overlap in result { overlap.span.has(position) }) == is_overlapped(scene, marks, position)
+  }
+
+  claim every overlap in result { fits(overlap.span, 2 * marks.size) }
+
+  whole_turn = Span { start: 0, end: 2 * marks.size }
+  followed(marks) + always_overlapping(scene, marks).map(obstacle => {
+    Overlap { cause: Cause { obstacle, reason: :nesting }, span: whole_turn }
+  })
+}
+
+fn followed(marks: [Mark]) -> List<Overlap> {
+  proved require marks.size > 0
+
+  // Each overlap lasts from the touch that begins it to the next that ends it, and no longer.
+  claim every cause: Cause {
+    every position in 0..2 * marks.size {
+      lists(result, cause, position) == is_in_force(marks, cause, position)
+    }
+  }
+
+  claim every overlap in result { fits(overlap.span, 2 * marks.size) }
+
+  // What's still open after one lap carries on past angle 0.
+  Tracker { open, ended } = lap(marks, lap(marks, []).open.keys())
+  ended + open.map((cause, start) => Overlap { cause, span: Span { start, end: 2 * marks.size } })
+}
+
+// Goes around once, from just before angle 0, where the carried overlaps are open.
+fn lap(marks: [Mark], carried: [Cause]) -> Tracker {
+  proved require marks.size > 0
+
+  claim result.is_within(2 * marks.size, 2 * marks.size)
+  claim every cause: Cause {
+    result.open.has(cause) == holds(marks, cause, 2 * marks.size - 1, carried.has(cause))
+  }
+
+  claim every cause: Cause {
+    every position in 0..2 * marks.size {
+      result.has(cause, position) == holds(marks, cause, position, carried.has(cause))
+    }
+  }
+
+  var tracker = Tracker { open: Map.of(carried, cause => (cause, Size(0))) }
   for i, mark in marks {
-    for event in mark { tracker.end_overlaps(event, 2 * i) }
-    for event in mark { tracker.begin_overlaps(event, 2 * i) }
+    invariant tracker.is_within(2 * i, 2 * marks.size)
+    invariant every cause: Cause {
+      tracker.open.has(cause) == holds(marks, cause, 2 * i - 1, carried.has(cause))
+    }
+
+    invariant every cause: Cause {
+      every position in 0..2 * i {
+        tracker.has(cause, position) == holds(marks, cause, position, carried.has(cause))
+      }
+    }
+
+    tracker.pass(mark, 2 * i, proof_only(2 * marks.size))
   }
 
-  // What's still open carries on past angle 0, and ends on a second lap.
-  for cause, edit start in tracker.open {
-    tracker.ended.push(Overlap { obstacle: cause.obstacle, span: Span { start, end: full_turn } })
-    start = 0
+  tracker
+}
+
+// Moves past the mark at a position, and the angles after it.
+fn Tracker.pass(edit self, mark: Mark, at: Size, full_turn: ProofOnly<Int>) {
+  proved require at % 2 == 0 and at + 1 < full_turn and @is_within(at, full_turn)
+
+  claim @is_within(at + 2, full_turn)
+  claim every cause: Cause {
+    @open.has(cause) == (mark_begins(mark, cause) or (old self).outlasts(mark, cause))
   }
 
-  for i, mark in marks {
-    for event in mark { tracker.end_overlaps(event, 2 * i) }
+  claim every cause: Cause {
+    every position: Size {
+      @has(cause, position)
+        == if position < at {
+          (old self).has(cause, position)
+        } else {
+          (mark_begins(mark, cause) and position >= at + delay(cause))
+            or (old self).outlasts(mark, cause)
+        }
+    }
   }
 
-  for obstacle in always_overlapping(scene, marks) {
-    tracker.ended.push(Overlap { obstacle, span: Span { start: 0, end: full_turn } })
-  }
-
-  tracker.ended
+  @end(ended_by(mark), at)
+  @begin(begun_by(mark), at)
 }
 
 // Edges that touch don't cross, so an event ends every overlap that it has a part in.
-fn Tracker.end_overlaps(edit self, event: Event, position: Size) {
-  @end(Cause { obstacle: event.obstacle, reason: :wedges }, position)
-  for (moving, fixed) in ray_pairs(event) { @end(crossing(event, moving, fixed), position) }
-}
+fn ended_by(mark: Mark) -> List<Cause> {
+  claim every cause: Cause { result.has(cause) == mark_ends(mark, cause) }
 
-fn Tracker.end(edit self, cause: Cause, end: Size) {
-  start = @open.swap_remove(cause) else return
-  @ended.push(Overlap { obstacle: cause.obstacle, span: Span { start, end } })
-}
+  var causes = List<Cause>()
+  for i, event in mark {
+    invariant every cause: Cause { causes.has(cause) == mark_ends(mark[..i], cause) }
 
-fn Tracker.begin_overlaps(edit self, event: Event, position: Size) {
-  if event.meeting.overlaps() {
-    @open[Cause { obstacle: event.obstacle, reason: :wedges }] = position
+    causes.push(Cause { obstacle: event.obstacle, reason: :wedges })
+    for (moving, fixed) in ray_pairs(event) { causes.push(crossing(event, moving, fixed)) }
   }
 
-  for (moving, fixed) in ray_pairs(event) {
-    if will_cross(moving, fixed) { @open[crossing(event, moving, fixed)] = position + 1 }
+  causes
+}
+
+fn Tracker.end(edit self, causes: [Cause], end: Size) {
+  claim @has_ended(old self, causes, end)
+
+  for i, cause in causes {
+    invariant @has_ended(old self, causes[..i], end)
+
+    start = @open.swap_remove(cause) else continue
+    @ended.push(Overlap { cause, span: Span { start, end } })
+  }
+}
+
+fn begun_by(mark: Mark) -> List<Cause> {
+  claim every cause: Cause { result.has(cause) == mark_begins(mark, cause) }
+
+  var causes = List<Cause>()
+  for i, event in mark {
+    invariant every cause: Cause { causes.has(cause) == mark_begins(mark[..i], cause) }
+
+    if event.meeting.overlaps() {
+      causes.push(Cause { obstacle: event.obstacle, reason: :wedges })
+    }
+
+    for (moving, fixed) in ray_pairs(event) {
+      if will_cross(moving, fixed) { causes.push(crossing(event, moving, fixed)) }
+    }
+  }
+
+  causes
+}
+
+fn Tracker.begin(edit self, causes: [Cause], at: Size) {
+  claim @ended == old @ended
+  claim every cause: Cause {
+    if causes.has(cause) {
+      @open.get(cause) is some(start) and start == at + delay(cause)
+    } else {
+      @open.get(cause) == (old @open).get(cause)
+    }
+  }
+
+  for cause in causes {
+    @open[cause] = if cause.reason is :wedges { at } else { at + 1 }
   }
 }
 
@@ -80,21 +187,113 @@ fn ray_pairs(event: Event) -> [(Ray, Ray); 4] {
   ]
 }
 
-// If two outlines never touch, a circle about the pivot separates them. The outer polygon then
-// holds either all of that circle, with the inner polygon, or none of it.
 fn always_overlapping(scene: Scene, marks: [Mark]) -> List<Size> {
+  claim every obstacle: Size {
+    result.has(obstacle) == is_always_nested(scene, marks, obstacle)
+  }
+
   var is_touched = List.filled(scene.obstacles.size, false)
   for mark in marks {
     for event in mark { is_touched[event.obstacle] = true }
   }
 
+  prove every obstacle, flag in is_touched {
+    flag == any mark in marks {
+      any event in mark { event.obstacle == obstacle }
+    }
+  }
+
   var found = List<Size>()
   for index, obstacle in scene.obstacles {
-    if is_touched[index] { continue }
-    is_shape_outer = scene.shape.outer_radius().compare(obstacle.outer_radius()) > 0
-    outer = if is_shape_outer { scene.shape } else { obstacle }
-    if outer.surrounds_pivot() { found.push(index) }
+    invariant every other: Size {
+      found.has(other) == (other < index and is_always_nested(scene, marks, other))
+    }
+
+    if not is_touched[index] and scene.shape.nests_with(obstacle) { found.push(index) }
   }
 
   found
+}
+
+// The claims' own terms.
+
+pub spec fn is_overlapped(scene: Scene, marks: [Mark], position: Int) -> Bool {
+  (any cause: Cause { is_in_force(marks, cause, position) })
+    or any obstacle: Size { is_always_nested(scene, marks, obstacle) }
+}
+
+spec fn is_always_nested(scene: Scene, marks: [Mark], obstacle: Int) -> Bool {
+  0 <= obstacle < scene.obstacles.size
+    and (every mark in marks {
+      every event in mark { event.obstacle != obstacle }
+    })
+    and scene.shape.nests_with(scene.obstacles[obstacle])
+}
+
+// Whether a cause of overlap is in force at a position, given that the turn is a circle.
+spec fn is_in_force(marks: [Mark], cause: Cause, position: Int) -> Bool {
+  holds(marks, cause, position, holds(marks, cause, 2 * marks.size - 1, false))
+}
+
+spec fn holds(marks: [Mark], cause: Cause, position: Int, before_zero: Bool) -> Bool {
+  decreases max(position + 1, 0)
+
+  if not 0 <= position < 2 * marks.size { return before_zero }
+  mark = marks[position / 2]
+  if position % 2 == delay(cause) and mark_begins(mark, cause) { return true }
+  if position % 2 == 0 and mark_ends(mark, cause) { return false }
+  holds(marks, cause, position - 1, before_zero)
+}
+
+// Wedges overlap at their mark, but edges only cross after theirs.
+spec fn delay(cause: Cause) -> Int {
+  if cause.reason is :wedges { 0 } else { 1 }
+}
+
+spec fn mark_begins(mark: [Event], cause: Cause) -> Bool {
+  any event in mark { begins(event, cause) }
+}
+
+spec fn mark_ends(mark: [Event], cause: Cause) -> Bool {
+  any event in mark { ends(event, cause) }
+}
+
+spec fn begins(event: Event, cause: Cause) -> Bool {
+  (shape, obstacle) = (event.meeting.shape, event.meeting.obstacle)
+  event.obstacle == cause.obstacle and match cause.reason {
+    :wedges => event.meeting.overlaps()
+    :crossing(moving, fixed) => (shape.first.edge == moving
+        and will_cross_edge(shape.first, obstacle, fixed))
+      or (shape.last.edge == moving and will_cross_edge(shape.last, obstacle, fixed))
+    :nesting => false
+  }
+}
+
+spec fn will_cross_edge(moving: Ray, fixed: Wedge, edge: Int) -> Bool {
+  (fixed.first.edge == edge and will_cross(moving, fixed.first))
+    or (fixed.last.edge == edge and will_cross(moving, fixed.last))
+}
+
+spec fn ends(event: Event, cause: Cause) -> Bool {
+  event.obstacle == cause.obstacle and match cause.reason {
+    :wedges => true
+    :crossing(moving, fixed) =>
+      has_edge(event.meeting.shape, moving) and has_edge(event.meeting.obstacle, fixed)
+    :nesting => false
+  }
+}
+
+spec fn has_edge(wedge: Wedge, edge: Int) -> Bool {
+  wedge.first.edge == edge or wedge.last.edge == edge
+}
+
+spec fn lists(overlaps: [Overlap], cause: Cause, position: Int) -> Bool {
+  any overlap in overlaps {
+    overlap.cause == cause and overlap.span.start <= position < overlap.span.end
+  }
+}
+
+// An overlap only ever ends at a mark.
+pub spec fn fits(span: Span, full_turn: Int) -> Bool {
+  span.start < full_turn and span.end % 2 == 0
 }

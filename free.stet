@@ -40,3 +40,12 @@ pub type Free = everywhere | ranges(List<Range>)
 pub data Turn { angle: F64, stopped_by: List<Contact> }
 
 pub fn Range.has(self, angle: F64) -> Bool { @low.angle <= angle <= @high.angle }
+
+// The claims' own terms.
+
+// The ranges are in rising order, and no two share an angle.
+pub spec fn are_apart(ranges: [Range]) -> Bool {
+  every later in 0..ranges.size {
+    every earlier in 0..later { ranges[earlier].high.angle < ranges[later].low.angle }
+  }
+}

@@ -12,10 +12,10 @@ import ./free
 import ./geometry/meeting
 import ./geometry/outline { Outline }
 import ./geometry/polygon
-import ./sweep/events { Scene }
+import ./sweep/arcs
+import ./sweep/events { Mark, Scene }
 import ./sweep/overlaps
 import ./sweep/ranges
-import ./sweep/spans
 
 // A coordinate means exactly the decimal that it prints as.
 pub type Point = grid.Point
@@ -60,6 +60,13 @@ pub type Swing {
   // The labels of the obstacles that overlap the shape at angle 0, in the order they were given.
   pub readonly overlapping: List<Text>,
 }
+  // The ranges are in rising order, and no two share an angle.
+  claim if @free is :ranges(listed) { free.are_apart(listed) }
+  // Angle 0 is free, and is in the first range, just if no obstacle is said to overlap there.
+  claim @overlapping.is_empty() == match @free {
+    :everywhere => true
+    :ranges(listed) => listed.size > 0 and listed[0].has(0.0)
+  }
 
 // Each polygon may be concave and may wind either way, but mustn't cross or touch itself. Obstacles
 // may overlap each other, and the pivot may be anywhere.
@@ -67,11 +74,15 @@ pub fn Swing.new(shape: [Point], pivot: Point, obstacles: [Obstacle]) -> Swing f
   scene = checked_scene(shape, pivot, obstacles)
   marks = scene.marks()
   found = overlaps.find(scene, marks)
-  gaps = spans.gaps(found.map(overlap => overlap.span), 2 * marks.size)
+  free_arcs = arcs.between(found.map(overlap => overlap.span), marks.size)
   at_start =
     Set.of(found.filter(overlap => overlap.span.has(0)).map(overlap => overlap.cause.obstacle))
   Swing {
-    free: ranges.from_gaps(scene, marks, gaps),
+    free: if free_arcs is some(listed) {
+      :ranges(ranges.from_arcs(scene, marks, listed))
+    } else {
+      :everywhere
+    },
     overlapping: at_start.keys().sorted().map(index => obstacles[index].label),
   }
 }

@@ -5,6 +5,9 @@ import math { tau }
 import ./grid { Vector }
 import ./surd { Surd }
 
+// A counterclockwise turn.
+pub type Radians = F64 where 0.0 <= it <= tau
+
 // The rotation that turns the x axis toward whole + factor * sqrt(radicand), a vector whose length
 // is `length`.
 pub data Rotation { whole: Vector, factor: Vector, radicand: Integer, length: Integer }
@@ -37,10 +40,10 @@ pub fn Rotation.cross_sign(self, moving: Vector, fixed: Vector) -> Int {
   Surd { whole: @whole.cross(between), factor: @factor.cross(between), radicand: @radicand }.sign()
 }
 
-// Returns the angle as a counterclockwise turn, from 0 to tau.
-pub fn Rotation.radians(self) -> F64 {
+pub fn Rotation.radians(self) -> Radians {
   from_axis = @y().divide_to_float(@length).abs().atan2(@x().divide_to_float(@length))
-  if @y().sign() < 0 { tau - from_axis } else { from_axis }
+  angle = if @y().sign() < 0 { tau - from_axis } else { from_axis }
+  Radians.of(angle) else panic("the arctangent of a finite point is within half a turn")
 }
 
 fn Rotation.x(self) -> Surd {

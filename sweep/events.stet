@@ -1,7 +1,7 @@
 // Every touch in a full turn, in order of angle.
 
 import ../exact/grid { Grid }
-import ../exact/rotation { Rotation }
+import ../exact/rotation { Radians, Rotation }
 import ../geometry/meeting { Meeting }
 import ../geometry/outline { Outline }
 import ../geometry/touch { Pair, Touch }
@@ -13,7 +13,7 @@ const too_close_for_floats = 1e-12
 pub data Scene { shape: Outline, obstacles: List<Outline>, labels: List<Text>, grid: Grid }
   where labels.size == obstacles.size
 
-pub data Event { obstacle: Size, touch: Touch, meeting: Meeting, radians: F64 }
+pub data Event { obstacle: Size, touch: Touch, meeting: Meeting, radians: Radians }
 
 // All the events at one exact angle.
 pub type Mark = List<Event>
@@ -28,6 +28,8 @@ pub fn Scene.rotation(self, event: Event) -> Rotation {
 
 // Returns the marks in counterclockwise order. The first is at angle 0, and only it may be empty.
 pub fn Scene.marks(self) -> List<Mark> {
+  claim result.size > 0
+
   var events = @events()
   events.sort_by(event => event.radians)
 

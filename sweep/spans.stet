@@ -15,6 +15,8 @@ pub fn gaps(spans: [Span], size: Size) -> List<Span> {
   // The gaps are in order, and each is as long as it can be.
   claim every gap in result { gap.start < gap.end <= size }
   claim every i in 1..result.size { result[i - 1].end < result[i].start }
+  claim every gap in result { gap.start == 0 or covers(spans, gap.start - 1) }
+  claim every gap in result { gap.end == size or covers(spans, gap.end) }
 
   runs(uncovered(spans, size))
 }
@@ -74,6 +76,6 @@ fn runs(flags: [Bool]) -> List<Span> {
   found
 }
 
-spec fn covers(spans: [Span], position: Int) -> Bool {
+pub spec fn covers(spans: [Span], position: Int) -> Bool {
   any span in spans { span.start <= position < span.end }
 }

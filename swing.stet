@@ -12,10 +12,11 @@ import ./free
 import ./geometry/meeting
 import ./geometry/outline { Outline }
 import ./geometry/polygon
-import ./sweep/arcs
+import ./sweep/arcs { Arc }
 import ./sweep/events { Mark, Scene }
 import ./sweep/overlaps
 import ./sweep/ranges
+import ./sweep/spans { Span, covers }
 
 // A coordinate means exactly the decimal that it prints as.
 pub type Point = grid.Point
@@ -72,18 +73,37 @@ pub type Swing {
 // may overlap each other, and the pivot may be anywhere.
 pub fn Swing.new(shape: [Point], pivot: Point, obstacles: [Obstacle]) -> Swing fails Invalid {
   scene = checked_scene(shape, pivot, obstacles)
-  marks = scene.marks()
+  Swing.from_marks(scene, scene.marks())
+}
+
+fn Swing.from_marks(scene: Scene, marks: [Mark]) -> Swing {
+  proved require marks.size > 0
+
+  // However thin an overlap is, it keeps the shape from spinning, and no range has it.
+  claim (result.free is :everywhere)
+    == every position in 0..2 * marks.size { not overlaps.is_overlapped(scene, marks, position) }
+  claim if result.free is :ranges(listed) {
+    any free_arcs: List<Arc> {
+      ranges.are_rounded(listed, free_arcs, scene, marks) and are_free(free_arcs, scene, marks)
+    }
+  }
+
+  claim result.overlapping.is_empty() != overlaps.is_overlapped(scene, marks, 0)
+
   found = overlaps.find(scene, marks)
-  free_arcs = arcs.between(found.map(overlap => overlap.span), marks.size)
+  blocked = found.map(overlap => overlap.span)
+  prove are_overlaps(blocked, scene, marks)
+  between = arcs.between(blocked, marks.size)
+  prove if between is some(listed) { are_free(listed, scene, marks) }
   at_start =
     Set.of(found.filter(overlap => overlap.span.has(0)).map(overlap => overlap.cause.obstacle))
   Swing {
-    free: if free_arcs is some(listed) {
+    free: if between is some(listed) {
       :ranges(ranges.from_arcs(scene, marks, listed))
     } else {
       :everywhere
     },
-    overlapping: at_start.keys().sorted().map(index => obstacles[index].label),
+    overlapping: at_start.keys().sorted().map(index => scene.labels[index]),
   }
 }
 
@@ -183,6 +203,18 @@ fn checked_scene(shape: [Point], pivot: Point, obstacles: [Obstacle]) -> Scene f
 }
 
 // The claims' own terms.
+
+spec fn are_free(free_arcs: [Arc], scene: Scene, marks: [Mark]) -> Bool {
+  any blocked: List<Span> {
+    are_overlaps(blocked, scene, marks) and arcs.are_left_by(free_arcs, blocked, 2 * marks.size)
+  }
+}
+
+spec fn are_overlaps(blocked: [Span], scene: Scene, marks: [Mark]) -> Bool {
+  every position in 0..2 * marks.size {
+    covers(blocked, position) == overlaps.is_overlapped(scene, marks, position)
+  }
+}
 
 spec fn Swing.range_with(self, angle: F64) -> Range? {
   :ranges(listed) = @free else return none

@@ -1,9 +1,11 @@
 // Exact angles, which are kept as a cosine and a sine.
 
+part proofs/rotation
+
 import big { Integer }
 import math { tau }
 import ./grid { Vector }
-import ./surd { Surd }
+import ./surd { Exact, Surd, sign_of }
 
 // A counterclockwise turn.
 pub type Radians = F64 where 0.0 <= it <= tau
@@ -14,6 +16,9 @@ pub data Rotation { whole: Vector, factor: Vector, radicand: Integer, length: In
   where not radicand.negative
 
 pub fn Rotation.inverse(self) -> Rotation {
+  claim result.cosine() == @cosine() and result.sine() == @sine().times(-1)
+  claim result.length == @length
+
   Rotation {
     ..self,
     whole: Vector { x: @whole.x, y: @whole.y.neg() },
@@ -21,10 +26,24 @@ pub fn Rotation.inverse(self) -> Rotation {
   }
 }
 
-pub fn Rotation.is_zero(self) -> Bool { @y().sign() == 0 and @x().sign() > 0 }
+pub fn Rotation.is_zero(self) -> Bool {
+  claim result == (@sine().sign() == 0 and @cosine().sign() == 1)
+
+  @y().sign() == 0 and @x().sign() > 0
+}
 
 // Returns -1, 0 or 1, taking both as counterclockwise angles of less than a full turn.
 pub fn Rotation.compare(self, other: Rotation) -> Int {
+  // The cosine falls during the first half of a turn, and rises during the second.
+  spec cosines =
+    @cosine().times(other.length.value()).compare(other.cosine().times(@length.value()))
+  claim result == match (@sine().sign() < 0, other.sine().sign() < 0) {
+    (false, false) => -cosines
+    (false, true) => -1
+    (true, false) => 1
+    (true, true) => cosines
+  }
+
   is_past_half = @y().sign() < 0
   if is_past_half != (other.y().sign() < 0) {
     return if is_past_half { 1 } else { -1 }
@@ -36,6 +55,14 @@ pub fn Rotation.compare(self, other: Rotation) -> Int {
 
 // Returns the sign of moving.cross(fixed), once moving has been rotated.
 pub fn Rotation.cross_sign(self, moving: Vector, fixed: Vector) -> Int {
+  claim -1 <= result <= 1
+  claim result
+    == Exact {
+      whole: turned_cross(@whole, moving, fixed),
+      factor: turned_cross(@factor, moving, fixed),
+      radicand: @radicand.value(),
+    }.sign()
+
   between = Vector { x: moving.dot(fixed), y: moving.cross(fixed) }
   Surd { whole: @whole.cross(between), factor: @factor.cross(between), radicand: @radicand }.sign()
 }
@@ -52,4 +79,21 @@ fn Rotation.x(self) -> Surd {
 
 fn Rotation.y(self) -> Surd {
   Surd { whole: @whole.y, factor: @factor.y, radicand: @radicand }
+}
+
+// The claims' own terms. The cosine and the sine are both times the length.
+
+spec fn Rotation.cosine(self) -> Exact {
+  Exact { whole: @whole.x.value(), factor: @factor.x.value(), radicand: @radicand.value() }
+}
+
+spec fn Rotation.sine(self) -> Exact {
+  Exact { whole: @whole.y.value(), factor: @factor.y.value(), radicand: @radicand.value() }
+}
+
+// Multiplies moving by turn, as complex numbers, and takes the cross product of that with fixed.
+spec fn turned_cross(turn: Vector, moving: Vector, fixed: Vector) -> Int {
+  x = turn.x.value() * moving.x.value() - turn.y.value() * moving.y.value()
+  y = turn.y.value() * moving.x.value() + turn.x.value() * moving.y.value()
+  x * fixed.y.value() - y * fixed.x.value()
 }

@@ -1,5 +1,7 @@
 // Numbers with one square root in them, which is what it takes to say where a circle meets a line.
 
+part proofs/surd
+
 import big { Integer }
 
 // A root is worked out to this many binary places, which is well past what a float can show.
@@ -10,11 +12,19 @@ pub data Surd { whole: Integer, factor: Integer, radicand: Integer } where not r
 
 // Returns -1, 0 or 1.
 pub fn Surd.sign(self) -> Int {
+  claim -1 <= result <= 1
+  claim result == @exact().sign()
+
+  proof sign_by_cases(@exact())
   sign_of_sum(@whole.sign(), @root_term_sign(), () => @times_conjugate().sign())
 }
 
 // Returns the sign of self - other. Their radicands may differ.
 pub fn Surd.compare(self, other: Surd) -> Int {
+  claim -1 <= result <= 1
+  claim result == @exact().compare(other.exact())
+
+  proof compare_by_cases(@exact(), other.exact())
   rest = Surd { ..self, whole: @whole.sub(other.whole) }
   sign_of_sum(rest.sign(), -other.root_term_sign(), () => {
     square = rest.squared()
@@ -23,6 +33,8 @@ pub fn Surd.compare(self, other: Surd) -> Int {
 }
 
 pub fn Surd.times(self, scale: Integer) -> Surd {
+  claim result.exact() == @exact().times(scale.value())
+
   Surd { whole: @whole.mul(scale), factor: @factor.mul(scale), radicand: @radicand }
 }
 
@@ -52,9 +64,52 @@ fn Surd.root_term_squared(self) -> Integer { @factor.mul(@factor).mul(@radicand)
 fn Surd.times_conjugate(self) -> Integer { @whole.mul(@whole).sub(@root_term_squared()) }
 
 fn Surd.squared(self) -> Surd {
+  claim result.exact() == @exact().squared()
+
   Surd {
     whole: @whole.mul(@whole).add(@root_term_squared()),
     factor: @whole.mul(@factor).mul_int(2),
     radicand: @radicand,
   }
+}
+
+// The claims' own terms. A proof has no square roots, so it compares signed squares, which are in
+// the same order as the numbers. The lemmas in proofs/surd.stet tie that to the roots themselves.
+
+pub spec data Exact { whole: Int, factor: Int, radicand: Int }
+
+pub spec fn Surd.exact(self) -> Exact {
+  Exact { whole: @whole.value(), factor: @factor.value(), radicand: @radicand.value() }
+}
+
+pub spec fn Exact.times(self, scale: Int) -> Exact {
+  Exact { whole: @whole * scale, factor: @factor * scale, radicand: @radicand }
+}
+
+pub spec fn Exact.sign(self) -> Int {
+  sign_of(signed_square(@whole) + signed_square(@factor) * @radicand)
+}
+
+// This takes the signed square of self - other.whole, less that of other's root term.
+pub spec fn Exact.compare(self, other: Exact) -> Int {
+  rest = @plus(-other.whole)
+  rest.squared().times(rest.sign()).plus(-signed_square(other.factor) * other.radicand).sign()
+}
+
+spec fn Exact.plus(self, whole: Int) -> Exact { Exact { ..self, whole: @whole + whole } }
+
+spec fn Exact.squared(self) -> Exact {
+  Exact {
+    whole: @whole * @whole + @factor * @factor * @radicand,
+    factor: 2 * @whole * @factor,
+    radicand: @radicand,
+  }
+}
+
+pub spec fn sign_of(number: Int) -> Int {
+  if number < 0 { -1 } else if number > 0 { 1 } else { 0 }
+}
+
+spec fn signed_square(number: Int) -> Int {
+  if number < 0 { -(number * number) } else { number * number }
 }

@@ -6,6 +6,9 @@
 
 pub module
 
+// Every index, sum and `where` is proved. README.md lists the calls of `panic` that are left.
+must only panic explicitly
+
 import math { tau }
 import ./exact/grid { Grid }
 import ./free
@@ -77,7 +80,7 @@ pub fn Swing.new(shape: [Point], pivot: Point, obstacles: [Obstacle]) -> Swing f
 }
 
 fn Swing.from_marks(scene: Scene, marks: [Mark]) -> Swing {
-  proved require marks.size > 0
+  proved require scene.has_marks(marks)
 
   // However thin an overlap is, it keeps the shape from spinning, and no range has it.
   claim (result.free is :everywhere)
@@ -175,6 +178,8 @@ pub fn Swing.turn(self, amount: F64, start: F64 = 0.0) -> Turn fails Refused {
 // Returns which range an angle is in, and the angle as that range has it, which may differ by some
 // whole turns.
 fn place_among(listed: [Range], angle: F64) -> (Size, F64) fails Refused {
+  claim if succeeds { result.0 < listed.size }
+
   if listed.find_where(range => range.has(angle)) is some(index) { return (index, angle) }
 
   // Unlike `floor_mod`, `%` never rounds, so an angle that's just below 0 doesn't become 0.

@@ -20,34 +20,71 @@ pub fn Vector.dot(self, other: Vector) -> Integer { @x.mul(other.x).add(@y.mul(o
 // This is positive if other points to the left of self.
 pub fn Vector.cross(self, other: Vector) -> Integer { @x.mul(other.y).sub(@y.mul(other.x)) }
 
+// No float prints with more decimal places than this.
+type Places = Int where 0 <= it <= 400
+
 // A grid whose origin is the pivot, and whose unit is 10^-places. It's decimal so that 0.1 + 0.2
 // is 0.3, and shapes that touch in the caller's drawing touch here too.
-pub type Grid { places: Size, pub readonly units_in_one: Integer, pub readonly pivot: Vector }
+pub type Grid { places: Places, pub readonly units_in_one: Integer, pub readonly pivot: Vector }
 
-// Returns a grid that's fine enough for the pivot and all the points, which have to be finite.
+// Returns a grid that's fine enough for the pivot and all the points.
 pub fn Grid.new(pivot: Point, points: [Point]) -> Grid {
-  var places = decimal_places(pivot)
+  proved require pivot.is_finite() and every point in points { point.is_finite() }
+
+  claim every point in points { result.fits(point) }
+
+  var places: Places = decimal_places(pivot)
   for point in points { places = max(places, decimal_places(point)) }
 
-  Grid { places, units_in_one: in_units(1.0, places), pivot: scaled(pivot, places) }
+  Grid { places, units_in_one: Integer.from_int(10).pow(places), pivot: scaled(pivot, places) }
 }
 
-// The point has to be one that the grid was made for.
-pub fn Grid.place(self, point: Point) -> Vector { scaled(point, @places).sub(@pivot) }
+pub fn Grid.place(self, point: Point) -> Vector {
+  proved require @fits(point)
 
-fn scaled(point: Point, places: Size) -> Vector {
+  scaled(point, @places).sub(@pivot)
+}
+
+fn scaled(point: Point, places: Places) -> Vector {
+  proved require fits(point, places)
+
   Vector { x: in_units(point.x, places), y: in_units(point.y, places) }
 }
 
-fn in_units(coordinate: F64, places: Size) -> Integer {
+fn in_units(coordinate: F64, places: Places) -> Integer {
+  proved require is_whole(coordinate, places)
+
   (digits, exponent) = decimal_of(coordinate)
   Integer.from_int(10).pow(places + exponent).mul_int(digits)
 }
 
-fn decimal_places(point: Point) -> Size {
+fn decimal_places(point: Point) -> Places {
+  proved require point.is_finite()
+
+  claim fits(point, result)
+
   max(0, -min(decimal_of(point.x).1, decimal_of(point.y).1))
 }
 
 fn decimal_of(coordinate: F64) -> (Int, Int) {
-  coordinate.decimal_digits() else panic("coordinates are checked to be finite")
+  proved require coordinate.is_finite()
+
+  claim coordinate.decimal_digits() == some(result) and -400 <= result.1 <= 400
+
+  coordinate.decimal_digits() else panic("a finite float has digits")
+}
+
+// The claims' own terms.
+
+pub spec fn Grid.fits(self, point: Point) -> Bool { fits(point, @places) }
+
+spec fn fits(point: Point, places: Int) -> Bool {
+  is_whole(point.x, places) and is_whole(point.y, places)
+}
+
+// The coordinate is a whole number of the grid's units.
+spec fn is_whole(coordinate: F64, places: Int) -> Bool {
+  coordinate.is_finite()
+    and coordinate.decimal_digits() is some((_, exponent))
+    and places + exponent >= 0
 }

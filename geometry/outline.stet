@@ -18,6 +18,8 @@ pub table opposite(heading: Heading) -> Heading {
 }
 
 fn heading_at(point: Vector, direction: Vector) -> Heading {
+  claim (result is :inward) == (dot(point, direction) < 0)
+
   match (point.dot(direction).sign(), point.cross(direction).sign()) {
     (-1, _) => :inward
     (0, -1) => :clockwise
@@ -26,18 +28,23 @@ fn heading_at(point: Vector, direction: Vector) -> Heading {
   }
 }
 
-pub data Edge {
-  start: Vertex,
-  along: Vector,
-  start_radius: Integer,
+pub type Edge {
+  pub readonly start: Vertex,
+  pub readonly along: Vector,
+  pub readonly start_radius: Integer,
   end_radius: Integer,
   // The edge's heading as it leaves each of its ends.
-  from_start: Heading,
-  from_end: Heading,
+  pub readonly from_start: Heading,
+  pub readonly from_end: Heading,
 }
+  // The circles through an edge's ends meet its line.
+  claim @line_meets(@start_radius) and @line_meets(@end_radius)
+  claim @from_start is not :inward or @squared_length() > 0
 
 fn Edge.new(start: Vertex, end: Vector) -> Edge {
   along = end.sub(start.at)
+  proof lagrange(start.at, along)
+  proof lagrange(end, along)
   Edge {
     start,
     along,
@@ -55,6 +62,8 @@ pub fn Edge.dips(self) -> Bool { @from_start is :inward and @from_end is :inward
 data Reach { near: Integer, far: Integer }
 
 fn Edge.reach(self) -> Reach {
+  claim @line_meets(result.near)
+
   (near, far) = if @start_radius.compare(@end_radius) < 0 {
     (@start_radius, @end_radius)
   } else {
@@ -63,7 +72,7 @@ fn Edge.reach(self) -> Reach {
 
   if not @dips() { return Reach { near, far } }
   nearest = @moment().pow(2).div_rounded(@along.dot(@along), :ceiling)
-  Reach { near: nearest else panic("an edge has some length"), far }
+  Reach { near: nearest else never, far }
 }
 
 // The edge's length, times the signed distance of its line from the pivot.
@@ -71,6 +80,8 @@ fn Edge.moment(self) -> Integer { @start.at.cross(@along) }
 
 // The square of p.dot(along), for a point p where the circle meets the edge's line.
 fn Edge.discriminant(self, radius: Integer) -> Integer {
+  claim result.negative != @line_meets(radius) by { sign_by_value(result) }
+
   moment = @moment()
   radius.mul(@along.dot(@along)).sub(moment.mul(moment))
 }
@@ -99,8 +110,14 @@ pub type Outline {
   reaches: List<Reach>,
   corners_by_radius: List<Size>,
 }
+  claim @edges.size > 0 and @edges.size == @reaches.size == @corners_by_radius.size
+  claim every corner in @corners_by_radius { corner < @edges.size }
+  claim every i in 0..@edges.size { @edges[i].line_meets(@reaches[i].near) }
+  claim is_by_radius(@corners_by_radius, @edges)
 
 pub fn Outline.new(ring: [Vertex]) -> Outline {
+  proved require ring.size > 0
+
   edges = List.filled_by(ring.size, i => Edge(ring[i], ring[(i + 1) % ring.size].at))
   var corners_by_radius = List.filled_by(ring.size, i => Size(i))
   corners_by_radius.sort_with((a, b) => edges[a].start_radius.compare(edges[b].start_radius) < 0)
@@ -110,6 +127,8 @@ pub fn Outline.new(ring: [Vertex]) -> Outline {
 // Returns each corner of other, with each spot where its circle meets this outline. A corner on
 // the pivot has no circle, and is left out.
 pub fn Outline.spots_met_by(self, other: Outline) -> List<(Size, Spot)> {
+  claim every pair in result { @is_met(pair.1, other, pair.0) }
+
   var found = List<(Size, Spot)>()
   for index, edge in @edges {
     for corner in other.corners_in(@reaches[index]) {
@@ -124,9 +143,13 @@ pub fn Outline.spots_met_by(self, other: Outline) -> List<(Size, Spot)> {
 }
 
 fn Outline.corners_in(self, reach: Reach) -> [Size] {
+  claim every corner in result {
+    corner < @edges.size and @edges[corner].start_radius.value() >= reach.near.value()
+  }
+
   first = @corners_by_radius.partition_point(i => @edges[i].start_radius.compare(reach.near) < 0)
-  end = @corners_by_radius.partition_point(i => @edges[i].start_radius.compare(reach.far) <= 0)
-  @corners_by_radius[first..end]
+  rest = @corners_by_radius[first..]
+  rest[..rest.partition_point(i => @edges[i].start_radius.compare(reach.far) <= 0)]
 }
 
 // Returns the edge's heading wherever a circle in its reach meets it between its ends.
@@ -144,6 +167,8 @@ fn Edge.headings_at(self, radius: Integer) -> List<Heading> {
 
 // Returns where a spot is, given the radius of the circle that it's on.
 pub fn Outline.locate(self, spot: Spot, radius: Integer) -> Location {
+  proved require @has_spot(spot, radius)
+
   match spot {
     :corner(index) => {
       zero = Integer.from_int(0)
@@ -192,4 +217,53 @@ fn Outline.surrounds_pivot(self) -> Bool {
   })
 
   crossings % 2 == 1
+}
+
+// The claims' own terms.
+
+// The spot is on this outline, and on the circle of a corner that the other outline has.
+pub spec fn Outline.is_met(self, spot: Spot, other: Outline, corner: Int) -> Bool {
+  0 <= corner < other.edges.size and @has_spot(spot, other.edges[corner].start_radius)
+}
+
+pub spec fn Outline.has_spot(self, spot: Spot, radius: Integer) -> Bool {
+  match spot {
+    :corner(index) => index < @edges.size
+    :edge(index, _) => index < @edges.size and @edges[index].line_meets(radius)
+  }
+}
+
+spec fn Edge.line_meets(self, radius: Integer) -> Bool {
+  moment = cross(@start.at, @along)
+  radius.value() * @squared_length() >= moment * moment
+}
+
+spec fn Edge.squared_length(self) -> Int { dot(@along, @along) }
+
+spec fn is_by_radius(corners: [Size], edges: [Edge]) -> Bool {
+  every later in 0..corners.size {
+    every earlier in 0..later {
+      corners[earlier] < edges.size
+        and corners[later] < edges.size
+        and edges[corners[earlier]].start_radius.value()
+          <= edges[corners[later]].start_radius.value()
+    }
+  }
+}
+
+spec fn dot(u: Vector, v: Vector) -> Int { u.x.value() * v.x.value() + u.y.value() * v.y.value() }
+
+spec fn cross(u: Vector, v: Vector) -> Int { u.x.value() * v.y.value() - u.y.value() * v.x.value() }
+
+proof fn lagrange(u: Vector, v: Vector) {
+  claim dot(u, u) * dot(v, v) >= cross(u, v) * cross(u, v)
+  claim dot(u, v) == 0 or dot(v, v) > 0
+
+  prove dot(u, u) * dot(v, v) == cross(u, v) * cross(u, v) + dot(u, v) * dot(u, v)
+}
+
+proof fn sign_by_value(number: Integer) {
+  claim number.negative == (number.value() < 0)
+
+  prove number.is_zero() == (number.value() == 0)
 }

@@ -19,9 +19,12 @@ pub Flaw is Shown {
 // A corner, with the caller's numbers for it and for the edge to the next vertex.
 pub data Vertex { at: Vector, corner: Size, edge: Size }
 
-// Returns a simple polygon's vertices in counterclockwise order, without repeats. The grid has to
-// have been made for those of the points that are finite.
+// Returns a simple polygon's vertices in counterclockwise order, without repeats.
 pub fn vertices(points: [Point], grid: Grid) -> List<Vertex> fails Flaw {
+  proved require every point in points { not point.is_finite() or grid.fits(point) }
+
+  claim if succeeds { result.size >= 3 }
+
   if points.find_where(point => not point.is_finite()) is some(i) { fail :corner_not_finite(i) }
   ring = without_repeats(points, grid)
   if ring.size < 3 { fail :too_few_corners }
@@ -31,6 +34,10 @@ pub fn vertices(points: [Point], grid: Grid) -> List<Vertex> fails Flaw {
 
 // A point that's repeated is one corner, which has the lowest of its numbers.
 fn without_repeats(points: [Point], grid: Grid) -> List<Vertex> {
+  proved require every point in points { grid.fits(point) }
+
+  claim every vertex in result { vertex.corner < points.size }
+
   var ring = List<Vertex>(), corner = 0
   for edge, point in points {
     if point == points[(edge + 1) % points.size] { continue }
@@ -64,6 +71,8 @@ data Bounds { vertex: Size, left: F64, right: F64, bottom: F64, top: F64 }
 
 // Goes from left to right, and tests the pairs of edges whose boxes meet.
 fn check_simple(ring: [Vertex], points: [Point]) fails Flaw {
+  proved require every vertex in ring { vertex.corner < points.size }
+
   var boxes = List.filled_by(ring.size, vertex => {
     (a, b) = (points[ring[vertex].corner], points[ring[(vertex + 1) % ring.size].corner])
     Bounds {
@@ -91,6 +100,8 @@ fn check_simple(ring: [Vertex], points: [Point]) fails Flaw {
 
 // Whether two edges, whose boxes meet, share any point but a corner that joins them.
 fn edges_meet(ring: [Vertex], first: Size, second: Size) -> Bool {
+  require first < ring.size and second < ring.size
+
   (first_end, second_end) = ((first + 1) % ring.size, (second + 1) % ring.size)
   a = ring[first].at
   b = ring[first_end].at

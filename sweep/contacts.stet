@@ -5,10 +5,13 @@ import ../exact/surd { Surd }
 import ../free { Body, Contact }
 import ../geometry/meeting { Direction, Wedge }
 import ../geometry/outline { Outline, Spot }
+import ../geometry/touch { is_on }
 import ./events { Event, Mark, Scene }
 
 // The shape has to be free at the mark.
 pub fn blocking(scene: Scene, mark: Mark, direction: Direction) -> List<Contact> {
+  proved require scene.has_all(mark)
+
   mark
     .filter(event => event.meeting.blocks(direction))
     .flat_map(event => named(scene, event, :shape) + named(scene, event, :obstacle))
@@ -17,6 +20,8 @@ pub fn blocking(scene: Scene, mark: Mark, direction: Direction) -> List<Contact>
 
 // Returns the event's contacts whose corner is the given body's.
 fn named(scene: Scene, event: Event, corner_of: Body) -> List<Contact> {
+  proved require scene.has(event)
+
   pair = scene.pair(event.obstacle)
   numbers = match corner_of {
     :shape => corner_and_edges(pair.shape, event.touch.shape, pair.obstacle, event.meeting.obstacle)
@@ -36,6 +41,8 @@ fn named(scene: Scene, event: Event, corner_of: Body) -> List<Contact> {
 
 // If the spot is a corner, pairs it with each edge of the other outline's wedge.
 fn corner_and_edges(own: Outline, spot: Spot, other: Outline, wedge: Wedge) -> List<(Size, Size)> {
+  proved require is_on(wedge, other) and if spot is :corner(corner) { corner < own.edges.size }
+
   :corner(corner) = spot else return []
   var edges: List<Size> = [wedge.first.edge]
   edges.push_unique(wedge.last.edge)
@@ -43,6 +50,8 @@ fn corner_and_edges(own: Outline, spot: Spot, other: Outline, wedge: Wedge) -> L
 }
 
 fn point_of(scene: Scene, event: Event) -> Point {
+  proved require scene.has(event)
+
   at = scene.pair(event.obstacle).location(event.touch)
   pivot = scene.grid.pivot
   x = Surd {

@@ -4,7 +4,7 @@ import ../exact/grid { Grid }
 import ../exact/rotation { Radians, Rotation }
 import ../geometry/meeting { Meeting }
 import ../geometry/outline { Outline }
-import ../geometry/touch { Pair, Touch }
+import ../geometry/touch { Pair, Touch, is_on }
 
 // An angle's float is off by far less than this. Events that are farther apart are put in order by
 // their floats, and closer ones exactly.
@@ -19,16 +19,20 @@ pub data Event { obstacle: Size, touch: Touch, meeting: Meeting, radians: Radian
 pub type Mark = List<Event>
 
 pub fn Scene.pair(self, obstacle: Size) -> Pair {
+  require obstacle < @obstacles.size
+
   Pair { shape: @shape, obstacle: @obstacles[obstacle] }
 }
 
 pub fn Scene.rotation(self, event: Event) -> Rotation {
+  proved require @has(event)
+
   @pair(event.obstacle).rotation(event.touch)
 }
 
 // Returns the marks in counterclockwise order. The first is at angle 0, and only it may be empty.
 pub fn Scene.marks(self) -> List<Mark> {
-  claim result.size > 0
+  claim @has_marks(result)
 
   var events = @events()
   events.sort_by(event => event.radians)
@@ -48,6 +52,8 @@ pub fn Scene.marks(self) -> List<Mark> {
 }
 
 fn Scene.events(self) -> List<Event> {
+  claim @has_all(result)
+
   var events = List<Event>()
   for obstacle in 0..@obstacles.size {
     pair = @pair(obstacle)
@@ -62,6 +68,10 @@ fn Scene.events(self) -> List<Event> {
 }
 
 fn Scene.add_in_exact_order(self, events: [Event], edit marks: List<Mark>) {
+  proved require @has_all(events) and @has_marks(marks)
+
+  claim @has_marks(marks)
+
   rotations = events.map(event => @rotation(event))
   var order = List.filled_by(events.size, i => i)
   order.sort_with((a, b) => rotations[a].compare(rotations[b]) < 0)
@@ -71,4 +81,22 @@ fn Scene.add_in_exact_order(self, events: [Event], edit marks: List<Mark>) {
       or (place > 0 and rotations[i].compare(rotations[order[place - 1]]) == 0)
     if is_tie { marks[marks.size - 1].push(events[i]) } else { marks.push([events[i]]) }
   }
+}
+
+// The claims' own terms.
+
+// Every obstacle, corner and edge that the event names is in the scene.
+pub spec fn Scene.has(self, event: Event) -> Bool {
+  event.obstacle < @obstacles.size
+    and @pair(event.obstacle).has(event.touch)
+    and is_on(event.meeting.shape, @shape)
+    and is_on(event.meeting.obstacle, @obstacles[event.obstacle])
+}
+
+pub spec fn Scene.has_all(self, events: [Event]) -> Bool {
+  every event in events { @has(event) }
+}
+
+pub spec fn Scene.has_marks(self, marks: [Mark]) -> Bool {
+  marks.size > 0 and every mark in marks { @has_all(mark) }
 }

@@ -22,7 +22,7 @@ type Tracker { open: Map<Cause, Size> = Map(), ended: List<Overlap> = [] }
 
 // The spans may cover each other, and are in no particular order.
 pub fn find(scene: Scene, marks: [Mark]) -> List<Overlap> {
-  proved require marks.size > 0
+  proved require scene.has_marks(marks)
 
   // A position is in some span just if an overlap has begun and no touch has ended it since.
   claim every position in 0..2 * marks.size {
@@ -30,6 +30,16 @@ pub fn find(scene: Scene, marks: [Mark]) -> List<Overlap> {
   }
 
   claim every overlap in result { fits(overlap.span, 2 * marks.size) }
+  claim every overlap in result {
+    not overlap.span.has(0) or overlap.cause.obstacle < scene.obstacles.size
+  }
+
+  prove every cause: Cause {
+    not is_in_force(marks, cause, 0) or cause.obstacle < scene.obstacles.size
+  } by {
+    causes_are_in_scene(scene, marks, cause, 2 * marks.size - 1)
+    causes_are_in_scene(scene, marks, cause, 0)
+  }
 
   whole_turn = Span { start: 0, end: 2 * marks.size }
   followed(marks) + always_overlapping(scene, marks).map(obstacle => {
@@ -90,7 +100,9 @@ fn lap(marks: [Mark], carried: [Cause]) -> Tracker {
 
 // Moves past the mark at a position, and the angles after it.
 fn Tracker.pass(edit self, mark: Mark, at: Size, full_turn: ProofOnly<Int>) {
-  proved require at % 2 == 0 and at + 1 < full_turn and @is_within(at, full_turn)
+  proved require at % 2 == 0
+    and at + 1 < full_turn <= 2 * Size.max_items()
+    and @is_within(at, full_turn)
 
   claim @is_within(at + 2, full_turn)
   claim every cause: Cause {
@@ -159,6 +171,8 @@ fn begun_by(mark: Mark) -> List<Cause> {
 }
 
 fn Tracker.begin(edit self, causes: [Cause], at: Size) {
+  proved require at < 2 * Size.max_items()
+
   claim @ended == old @ended
   claim every cause: Cause {
     if causes.has(cause) {
@@ -188,6 +202,8 @@ fn ray_pairs(event: Event) -> [(Ray, Ray); 4] {
 }
 
 fn always_overlapping(scene: Scene, marks: [Mark]) -> List<Size> {
+  proved require scene.has_marks(marks)
+
   claim every obstacle: Size {
     result.has(obstacle) == is_always_nested(scene, marks, obstacle)
   }

@@ -8,7 +8,7 @@ import ./contacts
 import ./events { Mark, Scene }
 
 pub fn from_arcs(scene: Scene, marks: [Mark], arcs: [Arc]) -> List<Range> {
-  proved require are_in_order(arcs, marks.size)
+  proved require scene.has_marks(marks) and are_in_order(arcs, marks.size)
 
   claim are_rounded(result, arcs, scene, marks)
 
@@ -43,6 +43,8 @@ pub fn from_arcs(scene: Scene, marks: [Mark], arcs: [Arc]) -> List<Range> {
 }
 
 fn stop_at(scene: Scene, mark: Mark, direction: Direction) -> Stop {
+  proved require scene.has_all(mark)
+
   found = contacts.blocking(scene, mark, direction)
   if mark.is_empty() or found.is_empty() { panic("an overlap begins with a contact") }
   Stop { angle: mark[0].radians, contacts: found }
@@ -61,7 +63,9 @@ pub spec fn are_rounded(ranges: [Range], arcs: [Arc], scene: Scene, marks: [Mark
 spec fn is_rounded(range: Range, arc: Arc, previous_end: F64, scene: Scene, marks: [Mark]) -> Bool {
   if arc.first >= marks.size or arc.last >= marks.size { return false }
   (first, last) = (marks[arc.first], marks[arc.last])
-  if first.size == 0 or last.size == 0 { return false }
+  if first.size == 0 or last.size == 0 or not scene.has_all(first) or not scene.has_all(last) {
+    return false
+  }
 
   is_low_right = if arc.first > arc.last {
     range.low.angle == -scene.rotation(first[0]).inverse().radians()

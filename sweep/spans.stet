@@ -7,7 +7,7 @@ pub fn Span.has(self, position: Int) -> Bool { @start <= position < @end }
 
 // Returns the runs of positions in 0..size that no span has. The spans may be in any order.
 pub fn gaps(spans: [Span], size: Size) -> List<Span> {
-  require every span in spans { span.start < size }
+  proved require every span in spans { span.start < size }
 
   // No span is overlooked, however short it is, and no gap is either.
   claim every position in 0..size { covers(result, position) != covers(spans, position) }
@@ -22,7 +22,7 @@ pub fn gaps(spans: [Span], size: Size) -> List<Span> {
 }
 
 fn uncovered(spans: [Span], size: Size) -> List<Bool> {
-  require every span in spans { span.start < size }
+  proved require every span in spans { span.start < size }
 
   claim result.size == size
   claim every position in 0..size { result[position] != covers(spans, position) }
@@ -42,7 +42,7 @@ fn uncovered(spans: [Span], size: Size) -> List<Bool> {
 
 // For each position, returns the end of the longest span that starts there, or 0 if none does.
 fn farthest_ends(spans: [Span], size: Size) -> List<Int> {
-  require every span in spans { span.start < size }
+  proved require every span in spans { span.start < size }
 
   claim result.size == size
   claim every span in spans { span.end <= result[span.start] }

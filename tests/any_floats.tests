@@ -47,3 +47,69 @@ test "ranges are in order and apart, and a mirror swaps their ends" {
   expect ranges.size == others.size
   expect ranges.all(range => others.any(other => are_mirrored(range, other)))
 }
+
+// These are for the calls of `panic`, which no proof rules out.
+
+const extremes = [
+  0.0,
+  5e-324,
+  1e-300,
+  1.0,
+  1.0000000000000002,
+  3.0,
+  1e300,
+  1.7976931348623155e308,
+  F64.max_value(),
+]
+
+// A scene draws on just three sizes, so that its corners often coincide or line up.
+fn extreme_points(edit rng: Rng, count: Size) -> List<Point> {
+  sizes = List.filled_by(3, _ => extremes[rng.below(extremes.size)])
+  values = sizes + sizes.map(size => -size)
+  List.filled_by(count, _ => Point(values[rng.below(6)], values[rng.below(6)]))
+}
+
+fn is_between(value: F64, a: F64, b: F64) -> Bool { min(a, b) <= value <= max(a, b) }
+
+// A contact is in the box around the obstacle's edge or corner that it names.
+fn is_in_place(contact: Contact, obstacle: [Point]) -> Bool {
+  (a, b) = match contact.corner_of {
+    :shape => (obstacle[contact.edge], obstacle[(contact.edge + 1) % obstacle.size])
+    :obstacle => (obstacle[contact.corner], obstacle[contact.corner])
+  }
+
+  is_between(contact.point.x, a.x, b.x) and is_between(contact.point.y, a.y, b.y)
+}
+
+test "the largest and smallest coordinates get an answer or a refusal" {
+  var rng = random.new(u64(each(0..10))), stops = 0
+  for _ in 0..100 {
+    points = extreme_points(edit rng, 9)
+    obstacle = copy points[4..rng.between(7, 8)]
+    found = Swing(points[..rng.between(3, 4)], points[8], labeled([obstacle])) catch invalid {
+      expect invalid is :shape(:too_few_corners | :edges_meet(_, _))
+        or invalid is :obstacle(_, :too_few_corners | :edges_meet(_, _))
+      continue
+    }
+
+    :ranges(ranges) = found.free else continue
+    for range in ranges {
+      stops += 2
+      expect (range.low.contacts + range.high.contacts).all(one => is_in_place(one, obstacle))
+    }
+  }
+
+  expect stops >= 10
+}
+
+test "any floats at all get an answer or a refusal" (
+  shape: [Point; 3],
+  pivot: Point,
+  obstacle: [Point; 3],
+) {
+  is_finite = pivot.is_finite()
+    and shape.all(point => point.is_finite())
+    and obstacle.all(point => point.is_finite())
+  _ = Swing(shape, pivot, labeled([copy obstacle[..]])) catch _ { return }
+  expect is_finite
+}

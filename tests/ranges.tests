@@ -1,3 +1,4 @@
+import math { pi }
 import swing { Invalid, Point, Swing }
 import ../geometry/shapes { box, corners }
 import ./helpers { free_degrees, labeled, pointer, swing_of }
@@ -82,3 +83,16 @@ test "bad input is refused by name" {
 
 expect "{Invalid.obstacle("jamb", :edges_meet(0, 2))}"
   == "the obstacle \"jamb\" isn't a simple polygon: edges 0 and 2 cross, touch or overlap"
+
+test "ranges that no float could tell apart are listed one float after another" {
+  // The needle fits between the three hairs, all within 1e-298 of a quarter turn.
+  hairs = [box(0, 2, 1e-300, 3), box(1e-299, 2, 2e-299, 3), box(8e-299, 2, 9e-299, 3)]
+  :ranges(ranges) = swing_of(box(1, 0, 4, 1e-301), hairs).free else panic("the hairs stop it")
+  expect ranges.map(range => range.high.contacts[0].label) == ["c", "b", "a"]
+  expect ranges.map(range => range.low.contacts[0].label) == ["a", "c", "b"]
+  expect ranges[0].high.angle == pi / 2.0
+  for i in 1..3 {
+    expect ranges[i].low.angle == ranges[i - 1].high.angle.nextafter(9.0)
+    expect ranges[i].high.angle == ranges[i].low.angle
+  }
+}

@@ -34,12 +34,25 @@ pub fn Scene.rotation(self, event: Event) -> Rotation {
 pub fn Scene.marks(self) -> List<Mark> {
   claim @has_marks(result)
 
-  var events = @events()
+  @in_order(@events())
+}
+
+fn Scene.in_order(self, take events: List<Event>) -> List<Mark> {
+  proved require @has_all(events)
+
+  claim @has_marks(result)
+
+  // No touch is lost, however close it is to another.
+  claim every event in old events { is_marked(event, result) }
+
   events.sort_by(event => event.radians)
 
   var marks: List<Mark> = [[]]
   var start = 0
   for i, event in events {
+    invariant 0 <= start <= i and (i < events.size or start == i)
+    invariant every done in 0..start { is_marked(events[done], marks) }
+
     if events.get(i + 1) is some(next) and next.radians - event.radians < too_close_for_floats {
       continue
     }
@@ -71,12 +84,18 @@ fn Scene.add_in_exact_order(self, events: [Event], edit marks: List<Mark>) {
   proved require @has_all(events) and @has_marks(marks)
 
   claim @has_marks(marks)
+  claim every event in events { is_marked(event, marks) }
+  claim every event: Event { not is_marked(event, old marks) or is_marked(event, marks) }
 
   rotations = events.map(event => @rotation(event))
   var order = List.filled_by(events.size, i => i)
   order.sort_with((a, b) => rotations[a].compare(rotations[b]) < 0)
 
+  prove every i in 0..events.size { order.has(i) }
   for place, i in order {
+    invariant every done in 0..place { is_marked(events[order[done]], marks) }
+    invariant every event: Event { not is_marked(event, old marks) or is_marked(event, marks) }
+
     is_tie = rotations[i].is_zero()
       or (place > 0 and rotations[i].compare(rotations[order[place - 1]]) == 0)
     if is_tie { marks[marks.size - 1].push(events[i]) } else { marks.push([events[i]]) }
@@ -99,4 +118,10 @@ pub spec fn Scene.has_all(self, events: [Event]) -> Bool {
 
 pub spec fn Scene.has_marks(self, marks: [Mark]) -> Bool {
   marks.size > 0 and every mark in marks { @has_all(mark) }
+}
+
+spec fn is_marked(event: Event, marks: [Mark]) -> Bool {
+  any mark in marks {
+    any other in mark { identical(other, event) }
+  }
 }

@@ -21,3 +21,14 @@ test "events that floats can't tell apart are still in order" {
   tilted = corners([(-1e30, 1), (1e30, 3), (0, 1e30)])
   expect touched([tilted, box(-9, 2, 9, 9)]) == [[], [1], [0], [1], [0]]
 }
+
+test "floats that are off by many times their rounding don't change the marks" {
+  tilted = corners([(-1e30, 1), (1e30, 3), (0, 1e30)])
+  walls = [tilted, box(-9, 2, 9, 9), box(-7.1, 2, 5.3, 8)]
+  scene = scene_of(corners([(4, 0), (0, 0.5), (0, 0)]), walls)
+  errors = [each(-1e-14, 0.0, 1e-14), each(-1e-14, 0.0, 1e-14), 0.0]
+  events =
+    scene.events().map(event => Event { ..event, radians: event.radians + errors[event.obstacle] })
+  expect scene.in_order(events).map(mark => mark.map(event => Int(event.obstacle)).sorted())
+    == [[], [1, 2], [0], [1, 2], [0]]
+}

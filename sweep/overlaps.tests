@@ -34,3 +34,21 @@ test "polygons that never touch overlap if one holds the other" {
   expect drawn(pointer, box(-9, -9, 9, 9)) == "##"
   expect drawn(box(-9, -9, 9, 9), pointer) == "##"
 }
+
+// Returns the shape's and the obstacle's edges that cross just after angle 0.
+fn first_crossings(shape: [Point], obstacle: List<Point>) -> List<(Int, Int)> {
+  scene = scene_of(shape, [obstacle])
+  find(scene, scene.marks())
+    .filter(overlap => overlap.span.has(1))
+    .filter_map(overlap => {
+      :crossing(moving, fixed) = overlap.cause.reason else return none
+      (Int(moving), Int(fixed))
+    })
+    .sorted()
+}
+
+test "edges that lie flat cross like scissors, if both pass their nearest point to the pivot" {
+  floor = box(-9, -9, 9, -1)
+  expect first_crossings(box(-2, -1, 2, 1), floor) == [(0, 2), (3, 2)]
+  expect first_crossings(box(-2, -1, -1, 1), floor) == [(1, 2), (3, 2)]
+}

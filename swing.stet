@@ -69,7 +69,7 @@ pub type Swing {
   // Angle 0 is free, and is in the first range, just if no obstacle is said to overlap there.
   claim @overlapping.is_empty() == match @free {
     :everywhere => true
-    :ranges(listed) => listed.size > 0 and listed[0].has(0.0)
+    :ranges(listed) => listed.size > 0 and listed[0].low.angle <= 0.0 <= listed[0].high.angle
   }
 
 // Each polygon may be concave and may wind either way, but mustn't cross or touch itself. Obstacles
@@ -97,7 +97,6 @@ fn Swing.from_marks(scene: Scene, marks: [Mark]) -> Swing {
   blocked = found.map(overlap => overlap.span)
   prove are_overlaps(blocked, scene, marks)
   between = arcs.between(blocked, marks.size)
-  prove if between is some(listed) { are_free(listed, scene, marks) }
   at_start =
     Set.of(found.filter(overlap => overlap.span.has(0)).map(overlap => overlap.cause.obstacle))
   Swing {

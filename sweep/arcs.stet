@@ -28,32 +28,24 @@ pub fn between(overlaps: [Span], mark_count: Size) -> List<Arc>? {
     Arc { first: start / 2, last: (gaps[i].end - 1) / 2 }
   })
 
-  spec is_roomy = has_room(overlaps, full_turn)
+  // Overlaps end at marks, so each gap starts at one. If they have room, each ends just after one.
   prove every gap in gaps { gap.start % 2 == 0 }
   prove every i in 0..count { gaps[i].end < full_turn }
-  prove if is_roomy {
-    every i in 0..count { gaps[i].end % 2 == 1 }
-  }
-
-  prove if is_roomy and wraps {
-    not covers(overlaps, full_turn - 1) and not covers(overlaps, 0)
-  }
-
-  prove if is_roomy and wraps {
-    gaps[0].start == 0 and count > 0 and arcs[0].first > arcs[0].last
-  }
-
-  prove wraps or covers(overlaps, full_turn - 1)
-  prove if is_roomy {
-    every i, gap in gaps {
+  prove if has_room(overlaps, full_turn) {
+    are_complete(arcs, overlaps, full_turn) and are_longest(arcs, overlaps, full_turn)
+  } by {
+    prove every i in 0..count { gaps[i].end % 2 == 1 }
+    prove wraps != covers(overlaps, full_turn - 1)
+    prove not wraps or not covers(overlaps, 0)
+    prove not wraps or (gaps[0].start == 0 and count > 0 and arcs[0].first > arcs[0].last)
+    prove every i, gap in gaps {
       every position in gap.start..gap.end {
         arcs[if i < count { i } else { 0 }].has(position)
       }
     }
-  }
 
-  prove if is_roomy { are_complete(arcs, overlaps, full_turn) }
-  prove if is_roomy { are_longest(arcs, overlaps, full_turn) }
+    prove are_complete(arcs, overlaps, full_turn)
+  }
 
   arcs
 }

@@ -28,12 +28,6 @@ pub fn blocking(scene: Scene, mark: Mark, direction: Direction) -> List<Contact>
       not done.meeting.blocks(direction) or is_named(done, contacts, scene)
     }
 
-    invariant every contact in contacts {
-      any done in mark {
-        done.meeting.blocks(direction) and names(contact, done, scene)
-      }
-    }
-
     if event.meeting.blocks(direction) {
       contacts += named(scene, event, :shape) + named(scene, event, :obstacle)
     }

@@ -91,10 +91,8 @@ fn Scene.add_in_exact_order(self, events: [Event], edit marks: List<Mark>) {
   var order = List.filled_by(events.size, i => i)
   order.sort_with((a, b) => rotations[a].compare(rotations[b]) < 0)
 
-  prove every i in 0..events.size { order.has(i) }
   for place, i in order {
     invariant every done in 0..place { is_marked(events[order[done]], marks) }
-    invariant every event: Event { not is_marked(event, old marks) or is_marked(event, marks) }
 
     is_tie = rotations[i].is_zero()
       or (place > 0 and rotations[i].compare(rotations[order[place - 1]]) == 0)

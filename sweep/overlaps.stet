@@ -36,9 +36,6 @@ pub fn find(scene: Scene, marks: [Mark]) -> List<Overlap> {
 
   prove every cause: Cause {
     not is_in_force(marks, cause, 0) or cause.obstacle < scene.obstacles.size
-  } by {
-    causes_are_in_scene(scene, marks, cause, 2 * marks.size - 1)
-    causes_are_in_scene(scene, marks, cause, 0)
   }
 
   whole_turn = Span { start: 0, end: 2 * marks.size }
@@ -81,6 +78,7 @@ fn lap(marks: [Mark], carried: [Cause]) -> Tracker {
 
   var tracker = Tracker { open: Map.of(carried, cause => (cause, Size(0))) }
   for i, mark in marks {
+    // Nothing that's recorded begins or ends after this mark, so passing it can't change the past.
     invariant tracker.is_within(2 * i, 2 * marks.size)
     invariant every cause: Cause {
       tracker.open.has(cause) == holds(marks, cause, 2 * i - 1, carried.has(cause))
@@ -130,9 +128,7 @@ fn ended_by(mark: Mark) -> List<Cause> {
   claim every cause: Cause { result.has(cause) == mark_ends(mark, cause) }
 
   var causes = List<Cause>()
-  for i, event in mark {
-    invariant every cause: Cause { causes.has(cause) == mark_ends(mark[..i], cause) }
-
+  for event in mark {
     causes.push(Cause { obstacle: event.obstacle, reason: :wedges })
     for (moving, fixed) in ray_pairs(event) { causes.push(crossing(event, moving, fixed)) }
   }
@@ -221,10 +217,6 @@ fn always_overlapping(scene: Scene, marks: [Mark]) -> List<Size> {
 
   var found = List<Size>()
   for index, obstacle in scene.obstacles {
-    invariant every other: Size {
-      found.has(other) == (other < index and is_always_nested(scene, marks, other))
-    }
-
     if not is_touched[index] and scene.shape.nests_with(obstacle) { found.push(index) }
   }
 

@@ -62,14 +62,9 @@ proof fn order_by_cosine(u: Arrow, u_length: Int, v: Arrow, v_length: Int) {
   claim if u.y >= 0 and v.y < 0 { u.compare(v) == -1 and v.compare(u) == 1 }
   claim if u.y < 0 and v.y >= 0 { u.compare(v) == 1 }
 
+  // Scaled like this, both arrows end on one circle.
   (p, q) = (u.times(v_length), v.times(u_length))
-  prove p.square() == u.square() * (v_length * v_length)
-  prove q.square() == v.square() * (u_length * u_length)
-  prove p.square() == q.square()
-  prove p.cross(q) == u.cross(v) * (u_length * v_length)
   prove sign_of(p.cross(q)) == sign_of(u.cross(v))
-  prove sign_of(p.y) == sign_of(u.y) and sign_of(q.y) == sign_of(v.y)
-  prove sign_of(p.x) == sign_of(u.x) and sign_of(q.x) == sign_of(v.x)
   cross_on_one_circle(p, q)
 }
 

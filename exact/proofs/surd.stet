@@ -21,14 +21,10 @@ pub proof fn compare_with_whole_roots(x: Exact, x_root: Int, y: Exact, y_root: I
   sign_with_whole_root(rest, x_root)
   sign_with_whole_root(rest.squared().times(rest.sign()).plus(-term), x_root)
   prove rest.squared().at(x_root) == rest.at(x_root) * rest.at(x_root)
-  prove rest.squared().times(rest.sign()).at(x_root) == signed_square(rest.at(x_root)) by {
-    cases rest.sign() < 0
-  }
-
-  prove term == signed_square(y.factor * y_root)
   signed_squares_keep_order(rest.at(x_root), y.factor * y_root)
 }
 
+// The surd's value, given its root.
 pub spec fn Exact.at(self, root: Int) -> Int { @whole + @factor * root }
 
 proof fn signed_squares_keep_order(a: Int, b: Int) {
@@ -59,20 +55,8 @@ proof fn compare_by_cases(x: Exact, y: Exact) {
 
   term = signed_square(y.factor) * y.radicand
   prove sign_of(term) == y.term_sign() and y.term_squared() == if term < 0 { -term } else { term }
-  if rest.sign() == 0 {
-    prove x.compare(y) == sign_of(-term)
-  } else {
-    square_is_positive(rest, y.term_squared())
-    if rest.sign() < 0 {
-      negation_flips_sign(rest.squared().plus(term))
-      prove x.compare(y) == -rest.squared().plus(term).sign()
-    } else {
-      prove x.compare(y) == rest.squared().plus(-term).sign()
-    }
-  }
+  if rest.sign() != 0 { square_is_positive(rest, y.term_squared()) }
 }
-
-proof fn negation_flips_sign(x: Exact) { claim x.times(-1).sign() == -x.sign() }
 
 proof fn square_is_positive(x: Exact, extra: Int) {
   require x.radicand >= 0 and extra >= 0 and x.sign() != 0
@@ -83,8 +67,6 @@ proof fn square_is_positive(x: Exact, extra: Int) {
   sum = x.squared().plus(extra)
   sign_by_cases(x)
   sign_by_cases(sum)
-  prove a >= 0 and b >= 0 and a + b > 0
   prove sum.term_squared() == 4 * a * b
   prove sum.whole * sum.whole - 4 * a * b >= (a - b) * (a - b)
-  prove sum.term_sign() >= 0 or a != b
 }

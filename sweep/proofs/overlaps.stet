@@ -39,9 +39,3 @@ spec fn Tracker.has_ended(self, before: Tracker, causes: [Cause], end: Int) -> B
 spec fn Tracker.outlasts(self, mark: [Event], cause: Cause) -> Bool {
   @open.has(cause) and not mark_ends(mark, cause)
 }
-
-proof fn causes_are_in_scene(scene: Scene, marks: [Mark], cause: Cause, position: Int) {
-  require scene.has_marks(marks)
-
-  claim not holds(marks, cause, position, false) or cause.obstacle < scene.obstacles.size
-}

@@ -33,7 +33,8 @@ pub data Stop { angle: F64, contacts: List<Contact> } where not contacts.is_empt
 pub data Range { low: Stop, high: Stop } where low.angle <= high.angle
 
 // The ranges are in rising order, and there may be none. If angle 0 is free, it's in the first,
-// whose low end is 0 or negative. Every other range lies between 0 and a full turn.
+// whose low end is 0 or negative. Every other range lies between 0 and a full turn, but for
+// rounding.
 pub type Free = everywhere | ranges(List<Range>)
 
 // Where a turn ended. `stopped_by` is empty just if the whole turn was made.

@@ -5,7 +5,7 @@ part proofs/rotation
 import big { Integer }
 import math { tau }
 import ./grid { Vector }
-import ./surd { Exact, Surd, sign_of }
+import ./surd { Exact, Sign, Surd, sign_of }
 
 // A counterclockwise turn.
 pub type Radians = F64 where 0.0 <= it <= tau
@@ -54,8 +54,7 @@ pub fn Rotation.compare(self, other: Rotation) -> Int {
 }
 
 // Returns the sign of moving.cross(fixed), once moving has been rotated.
-pub fn Rotation.cross_sign(self, moving: Vector, fixed: Vector) -> Int {
-  claim -1 <= result <= 1
+pub fn Rotation.cross_sign(self, moving: Vector, fixed: Vector) -> Sign {
   claim result
     == Exact {
       whole: turned_cross(@whole, moving, fixed),

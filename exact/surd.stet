@@ -7,12 +7,12 @@ import big { Integer }
 // A root is worked out to this many binary places, which is well past what a float can show.
 const root_bits = 64
 
+pub type Sign = Int where -1 <= it <= 1
+
 // The number whole + factor * sqrt(radicand).
 pub data Surd { whole: Integer, factor: Integer, radicand: Integer } where not radicand.negative
 
-// Returns -1, 0 or 1.
-pub fn Surd.sign(self) -> Int {
-  claim -1 <= result <= 1
+pub fn Surd.sign(self) -> Sign {
   claim result == @exact().sign()
 
   proof sign_by_cases(@exact())
@@ -20,8 +20,7 @@ pub fn Surd.sign(self) -> Int {
 }
 
 // Returns the sign of self - other. Their radicands may differ.
-pub fn Surd.compare(self, other: Surd) -> Int {
-  claim -1 <= result <= 1
+pub fn Surd.compare(self, other: Surd) -> Sign {
   claim result == @exact().compare(other.exact())
 
   proof compare_by_cases(@exact(), other.exact())
@@ -53,11 +52,11 @@ pub fn Surd.divide_to_float(self, divisor: Integer) -> F64 {
 }
 
 // Returns the sign of a + b from the signs of a and b, and only if it must, that of a² - b².
-fn sign_of_sum(first: Int, second: Int, compare_squares: fn() -> Int) -> Int {
+fn sign_of_sum(first: Sign, second: Sign, compare_squares: fn() -> Sign) -> Sign {
   if first * second >= 0 { (first + second).sign() } else { first * compare_squares() }
 }
 
-fn Surd.root_term_sign(self) -> Int { @factor.sign() * @radicand.sign() }
+fn Surd.root_term_sign(self) -> Sign { @factor.sign() * @radicand.sign() }
 
 fn Surd.root_term_squared(self) -> Integer { @factor.mul(@factor).mul(@radicand) }
 

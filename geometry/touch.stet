@@ -2,6 +2,7 @@
 
 import ../exact/grid { Vector }
 import ../exact/rotation { Rotation }
+import ../exact/surd { Sign }
 import ./meeting { Meeting, Ray, Wedge, inside_circle }
 import ./outline { Heading, Location, Outline, Spot, opposite }
 
@@ -99,8 +100,6 @@ fn wedge(first: Ray, last: Ray) -> Wedge {
 // edge, and -1 if not.
 data Branch { outline: read Outline, edge: Size, sense: Sign, heading: Heading }
   where edge < outline.edges.size
-
-type Sign = Int where -1 <= it <= 1
 
 // Returns the branch that goes forward, and the one that goes back.
 fn branches_at(outline: Outline, spot: Spot) -> (Branch, Branch) {

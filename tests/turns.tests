@@ -104,3 +104,20 @@ test "a start that's just behind a hair doesn't jump over it" {
   expect outcome(found.turn(1.0, start: -1e-17)) == "360 on a"
   expect outcome(found.turn(-1.0, start: -1e-17)) == "302.7"
 }
+
+// This pawl was computed to meet the pointer's tip at 5 degrees, and rounding has left it in the
+// tip's way by about 1e-16.
+const pawl = corners([(3.984778792366982, 0.34862297099063266), (6, 0), (6, 1)])
+
+test "a full turn is stopped by an overlap that's too thin for floats to show" {
+  found = swing_of(pointer, [pawl])
+  (behind, ahead) = (found.turn(-7.0), found.turn(7.0))
+  expect found.turn(tau, start: behind.angle) == ahead
+  expect found.turn(-tau, start: ahead.angle) == behind
+}
+
+test "a stop's angle, moved by a whole turn, isn't on the far side of what stopped it" {
+  found = swing_of(pointer, [pawl])
+  behind = found.turn(-7.0)
+  expect found.turn(-1.0, start: behind.angle + tau) == behind
+}

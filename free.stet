@@ -1,5 +1,6 @@
 // The angles at which a shape is free, and the stops at their ends.
 
+import math { tau }
 import ./exact/grid { Point }
 
 pub type Body = shape | obstacle
@@ -48,5 +49,14 @@ pub fn Range.has(self, angle: F64) -> Bool { @low.angle <= angle <= @high.angle 
 pub spec fn are_apart(ranges: [Range]) -> Bool {
   every later in 0..ranges.size {
     every earlier in 0..later { ranges[earlier].high.angle < ranges[later].low.angle }
+  }
+}
+
+// No angle in a range reaches any range again when it's moved by a whole turn, either way.
+pub spec fn are_within_a_turn(ranges: [Range]) -> Bool {
+  every one in ranges {
+    every other in ranges {
+      one.high.angle < other.low.angle + tau and one.high.angle - tau < other.low.angle
+    }
   }
 }

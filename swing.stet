@@ -64,8 +64,8 @@ pub type Swing {
   // The labels of the obstacles that overlap the shape at angle 0, in the order they were given.
   pub readonly overlapping: List<Text>,
 }
-  // The ranges are in rising order, and no two share an angle.
-  claim if @free is :ranges(listed) { free.are_apart(listed) }
+  // The ranges are in rising order, and no angle is listed twice, even a whole turn apart.
+  claim if @free is :ranges(listed) { free.are_apart(listed) and free.are_within_a_turn(listed) }
   // Angle 0 is free, and is in the first range, just if no obstacle is said to overlap there.
   claim @overlapping.is_empty() == match @free {
     :everywhere => true
@@ -139,6 +139,11 @@ pub fn Swing.turn(self, amount: F64, start: F64 = 0.0) -> Turn fails Refused {
   // However large the turn is, the shape never leaves the range that it starts in.
   claim if succeeds and @range_with(from) is some(range) {
     range.low.angle <= result.angle <= range.high.angle
+  }
+
+  // However thin an obstacle is, a shape that can overlap it never makes a full turn.
+  claim if succeeds and @free is :ranges(_) and amount.abs() >= tau {
+    not result.stopped_by.is_empty()
   }
 
   // No turn ends at an angle that isn't free.

@@ -1,5 +1,5 @@
 import math { pi, tau }
-import swing { Turn }
+import swing { Point, Turn }
 import ../geometry/shapes { box, corners }
 import ./helpers { degrees, pointer, swing_of }
 
@@ -120,4 +120,41 @@ test "a stop's angle, moved by a whole turn, isn't on the far side of what stopp
   found = swing_of(pointer, [pawl])
   behind = found.turn(-7.0)
   expect found.turn(-1.0, start: behind.angle + tau) == behind
+}
+
+// Callers often keep an angle from 0 to tau, or from -pi to pi.
+fn wrapped(angle: F64, least: F64) -> F64 {
+  if angle < least { angle + tau } else if angle >= least + tau { angle - tau } else { angle }
+}
+
+fn polar(radius: F64, angle: F64) -> Point { Point(radius * angle.cos(), radius * angle.sin()) }
+
+// Rounding decides whether the pointer's tip misses this pawl, or overlaps it by about a float.
+fn pawl_at(angle: F64) -> List<Point> {
+  [polar(4, angle), polar(6, angle - 0.1), polar(6, angle + 0.1)]
+}
+
+test "a caller who wraps angles never gets past a stop" {
+  (least, pawl_count) = (each(0.0, -pi), each(1, 2))
+  var stops = 0
+  for degree in 0..360 {
+    pawls = List.filled_by(pawl_count, i => pawl_at(F64(degree + 100 * i).to_radians()))
+    found = swing_of(pointer, pawls)
+    :ranges(ranges) = found.free else continue
+    for range in ranges {
+      for (stop, push) in [(range.low, -1.0), (range.high, 1.0)] {
+        start = wrapped(stop.angle, least)
+        turn = found.turn(push, start) catch :starts_in_overlap {
+          // That's only right if the caller's own sum was rounded into the obstacle.
+          expect stop.angle < 0.0 and start - tau < stop.angle
+          continue
+        }
+
+        expect turn == Turn { angle: stop.angle, stopped_by: stop.contacts }
+        stops += 1
+      }
+    }
+  }
+
+  expect stops >= 300
 }

@@ -20,6 +20,6 @@
 - Obstacles may share a label.
 - A stop's contacts are sorted by obstacle, then the shape's corners before the obstacle's, then by corner and edge.
 - A turn that ends exactly at a stop's angle is made in full, and isn't called stopped.
-- A `start` that's in no listed range is moved by whole turns of the float `tau` to find one, and the answer is in that range's angles. It keeps its side of 0, so -1e-17 is tried as `tau`, and never as 0.
-- Two ranges never share a float. If the overlap between them is too thin for floats to show, the second begins one float later. So many such ranges in a row drift by a float each, and may end just past `tau`.
-- If that thin overlap is between the last range and the first, their ends may be a whole turn apart, to within rounding. A `start` at either end stays in the range that lists it.
+- A `start` that's in no listed range is moved by whole turns of the float `tau` to find one, and the answer is in that range's angles. It keeps its side of 0, so -1e-17 is tried as the float before `tau`, and never as 0.
+- Two ranges never share a float. If the overlap between them is too thin for floats to show, the second begins one float later. So many such ranges in a row drift by a float each.
+- Nor do ranges share an angle a whole turn apart. The last one ends before `tau`, and the first begins less than a turn before that end. So a turn of `tau` is stopped unless the shape is free everywhere.

@@ -34,8 +34,8 @@ pub data Stop { angle: F64, contacts: List<Contact> } where not contacts.is_empt
 pub data Range { low: Stop, high: Stop } where low.angle <= high.angle
 
 // The ranges are in rising order, and there may be none. If angle 0 is free, it's in the first,
-// whose low end is 0 or negative. Every other range lies between 0 and a full turn, but for
-// rounding.
+// whose low end is 0 or negative. Every other range lies between 0 and a full turn. From the first
+// one's low end to the last one's high end is less than a full turn.
 pub type Free = everywhere | ranges(List<Range>)
 
 // Where a turn ended. `stopped_by` is empty just if the whole turn was made.
@@ -50,6 +50,10 @@ pub spec fn are_apart(ranges: [Range]) -> Bool {
   every later in 0..ranges.size {
     every earlier in 0..later { ranges[earlier].high.angle < ranges[later].low.angle }
   }
+}
+
+pub spec fn has_zero(ranges: [Range]) -> Bool {
+  ranges.size > 0 and ranges[0].low.angle <= 0.0 <= ranges[0].high.angle
 }
 
 // No angle in a range reaches any range again when it's moved by a whole turn, either way.

@@ -19,6 +19,7 @@ import ./sweep/arcs { Arc }
 import ./sweep/events { Mark, Scene }
 import ./sweep/overlaps
 import ./sweep/ranges
+import ./sweep/seam { almost_tau }
 import ./sweep/spans { Span, covers }
 
 // A coordinate means exactly the decimal that it prints as.
@@ -69,7 +70,7 @@ pub type Swing {
   // Angle 0 is free, and is in the first range, just if no obstacle is said to overlap there.
   claim @overlapping.is_empty() == match @free {
     :everywhere => true
-    :ranges(listed) => listed.size > 0 and listed[0].low.angle <= 0.0 <= listed[0].high.angle
+    :ranges(listed) => free.has_zero(listed)
   }
 
 // Each polygon may be concave and may wind either way, but mustn't cross or touch itself. Obstacles
@@ -87,7 +88,9 @@ fn Swing.from_marks(scene: Scene, marks: [Mark]) -> Swing {
     == every position in 0..2 * marks.size { not overlaps.is_overlapped(scene, marks, position) }
   claim if result.free is :ranges(listed) {
     any free_arcs: List<Arc> {
-      ranges.are_rounded(listed, free_arcs, scene, marks) and are_free(free_arcs, scene, marks)
+      are_free(free_arcs, scene, marks) and any rounded: List<Range> {
+        ranges.are_rounded(rounded, free_arcs, scene, marks) and seam.are_opened(listed, rounded)
+      }
     }
   }
 
@@ -101,7 +104,7 @@ fn Swing.from_marks(scene: Scene, marks: [Mark]) -> Swing {
     Set.of(found.filter(overlap => overlap.span.has(0)).map(overlap => overlap.cause.obstacle))
   Swing {
     free: if between is some(listed) {
-      :ranges(ranges.from_arcs(scene, marks, listed))
+      :ranges(seam.opened(ranges.from_arcs(scene, marks, listed)))
     } else {
       :everywhere
     },
@@ -174,6 +177,7 @@ pub fn Swing.turn(self, amount: F64, start: F64 = 0.0) -> Turn fails Refused {
   (index, listed_start) = place_among(listed, start)
   Range { low, high } = listed[index]
   target = listed_start + amount
+  proof full_turn_leaves(low.angle, high.angle, listed_start, amount)
   if target > high.angle { return Turn { angle: high.angle, stopped_by: high.contacts } }
   if target < low.angle { return Turn { angle: low.angle, stopped_by: low.contacts } }
   Turn { angle: target, stopped_by: [] }
@@ -182,13 +186,14 @@ pub fn Swing.turn(self, amount: F64, start: F64 = 0.0) -> Turn fails Refused {
 // Returns which range an angle is in, and the angle as that range has it, which may differ by some
 // whole turns.
 fn place_among(listed: [Range], angle: F64) -> (Size, F64) fails Refused {
-  claim if succeeds { result.0 < listed.size }
+  claim if succeeds { result.0 < listed.size and listed[result.0].has(result.1) }
 
   if listed.find_where(range => range.has(angle)) is some(index) { return (index, angle) }
 
   // Unlike `floor_mod`, `%` never rounds, so an angle that's just below 0 doesn't become 0.
   rest = angle % tau
-  for same in [rest, if rest < 0.0 { rest + tau } else { rest - tau }] {
+  across_zero = if rest < 0.0 { min(rest + tau, almost_tau) } else { max(rest - tau, -almost_tau) }
+  for same in [rest, across_zero] {
     if listed.find_where(range => range.has(same)) is some(index) { return (index, same) }
   }
 
@@ -235,7 +240,11 @@ spec fn Swing.range_with(self, angle: F64) -> Range? {
 spec fn Swing.listed_angle(self, angle: F64) -> F64 {
   if @range_with(angle) is not none { return angle }
   if @range_with(angle % tau) is not none { return angle % tau }
-  if angle % tau < 0.0 { angle % tau + tau } else { angle % tau - tau }
+  if angle % tau < 0.0 {
+    min(angle % tau + tau, almost_tau)
+  } else {
+    max(angle % tau - tau, -almost_tau)
+  }
 }
 
 spec fn is_full(turn: Turn, target: F64) -> Bool {
@@ -244,4 +253,16 @@ spec fn is_full(turn: Turn, target: F64) -> Bool {
 
 spec fn ends_at(turn: Turn, stop: Stop) -> Bool {
   turn.angle == stop.angle and identical(turn.stopped_by, stop.contacts)
+}
+
+proof fn full_turn_leaves(low: F64, high: F64, start: F64, amount: F64) {
+  require low <= start <= high and high < low + tau and high - tau < low
+  require amount.is_finite()
+
+  claim if amount >= tau { start + amount > high }
+  claim if amount <= -tau { start + amount < low }
+
+  prove low.is_finite() and high.is_finite() and start.is_finite()
+  prove high - tau == high + -tau
+  prove low + tau <= start + tau and start + -tau <= high + -tau
 }

@@ -14,6 +14,7 @@ pub fn from_arcs(scene: Scene, marks: [Mark], arcs: [Arc]) -> List<Range> {
 
   // Rounding never closes up a thin overlap, or puts angle 0 in a range when it isn't free.
   claim are_apart(result)
+  claim every range in result { range.high.angle >= 0.0 }
   claim (result.size > 0 and result[0].has(0.0)) == has_zero(arcs)
 
   var ranges = List<Range>(), previous_end = 0.0

@@ -1,4 +1,4 @@
-import math { pi }
+import math { pi, tau }
 import swing { Invalid, Point, Swing }
 import ../geometry/shapes { box, corners }
 import ./helpers { free_degrees, labeled, pointer, swing_of }
@@ -95,4 +95,12 @@ test "ranges that no float could tell apart are listed one float after another" 
     expect ranges[i].low.angle == ranges[i - 1].high.angle.nextafter(9.0)
     expect ranges[i].high.angle == ranges[i].low.angle
   }
+}
+
+test "ranges that crowd the end of the turn stop short of it" {
+  hairs = [box(2, -2e-300, 3, -1e-300), box(2, -2e-299, 3, -1e-299), box(2, -9e-299, 3, -8e-299)]
+  :ranges(ranges) = swing_of(box(1, 0, 4, 1e-302), hairs).free else panic("the hairs stop it")
+  expect ranges.map(range => range.high.contacts[0].label) == ["c", "b", "a"]
+  expect ranges.map(range => Int(tau.bits() - range.high.angle.bits())) == [3, 2, 1]
+  expect ranges[0].has(0.0)
 }

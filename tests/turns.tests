@@ -143,18 +143,18 @@ test "a caller who wraps angles never gets past a stop" {
     :ranges(ranges) = found.free else continue
     for range in ranges {
       for (stop, push) in [(range.low, -1.0), (range.high, 1.0)] {
-        start = wrapped(stop.angle, least)
-        turn = found.turn(push, start) catch :starts_in_overlap {
-          // That's only right if the caller's own sum was rounded into the obstacle.
-          expect stop.angle < 0.0 and start - tau < stop.angle
-          continue
-        }
-
-        expect turn == Turn { angle: stop.angle, stopped_by: stop.contacts }
+        expect found.turn(push, start: wrapped(stop.angle, least))
+          == Turn { angle: stop.angle, stopped_by: stop.contacts }
         stops += 1
       }
     }
   }
 
   expect stops >= 300
+}
+
+test "a start that's just past a hair doesn't jump back over it" {
+  found = swing_of(box(1, -1e-300, 4, 0), [box(2, 0, 3, 1e-300)])
+  expect outcome(found.turn(-1.0, start: 1e-17)) == "-360 on a"
+  expect outcome(found.turn(1.0, start: 1e-17)) == "-302.7"
 }

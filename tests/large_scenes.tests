@@ -31,3 +31,34 @@ test "a star with many long spikes is quick to check" {
 test "obstacles that are out of reach cost little, however many corners the shape has" {
   expect Swing(star(1e7, 1e7), origin, posts(2e7)).free is :everywhere
 }
+
+// Its teeth are long and close together, and lie along the direction (x, y).
+fn comb(x: F64, y: F64) -> List<Point> {
+  var outline = List<(Int, Int)>()
+  for row in 0..size / 2 by 2 {
+    outline += [(1, row), (size, row), (size, row + 1), (1, row + 1)]
+  }
+
+  outline += [(0, size / 2), (0, 0)]
+  outline.map(((along, across)) => {
+    Point(x * F64(along) - y * F64(across), y * F64(along) + x * F64(across))
+  })
+}
+
+test "a polygon's edges may crowd each other in any direction" {
+  (x, y) = each((1.0, 0.0), (0.0, 1.0), (1.0, 1.0), (-1.0, 2.0))
+  expect Swing(comb(x, y), origin, []).free is :everywhere
+}
+
+test "each of many obstacles only costs as much as the part of the shape that can meet it" {
+  wheel = star(1e7, 1e7)
+  far_wheel = wheel.map(point => Point(point.x + 9e7, point.y))
+  spiked_wheel = [Point(3e7, 0)] + wheel[1..]
+
+  // The posts are inside the shape, nearer to the pivot than it is, or met by just two edges.
+  (shape, radius, is_free) =
+    each((wheel, 5e6, false), (far_wheel, 5e6, true), (spiked_wheel, 2e7, false))
+  found = Swing(shape, origin, posts(radius))
+  expect (found.free is :everywhere) == is_free
+  expect found.overlapping.size == if is_free { 0 } else if radius < 1e7 { size } else { 1 }
+}

@@ -4,7 +4,7 @@ import math { tau }
 import random
 import swing { Body, Point, Range, Stop, Swing }
 import ./helpers { labeled, swing_of }
-import ./model { Angle, Polygon, Spot }
+import ./model { Angle, Dot, Polygon, Spot }
 import ./random_scenes { Scene, random_dots, random_scene }
 
 // In scenes this small, every range and every overlap is wider than this.
@@ -118,5 +118,26 @@ test "a polygon is accepted just if the model finds it simple" {
     } else {
       expect swing_of(points(dots), []) fails :shape(_)
     }
+  }
+}
+
+// Each step adds a corner to a simple polygon, so that any flaw is a small part of a winding whole.
+test "a polygon that's nearly simple is refused for two edges that really meet" (seed: u64) {
+  var rng = random.new(seed)
+  var polygon: Polygon = [Dot { x: 0, y: 0 }, Dot { x: 2, y: 0 }, Dot { x: 0, y: 2 }]
+  for _ in 0..200 {
+    at = rng.below(polygon.size)
+    dot = Dot { x: polygon[at].x + rng.between(-3, 3), y: polygon[at].y + rng.between(-3, 3) }
+    if dot == polygon[at] or dot == polygon[(at + 1) % polygon.size] { continue }
+    grown = polygon[..at + 1] + [dot] + polygon[at + 1..]
+    _ = swing_of(points(grown), []) catch invalid {
+      expect invalid is :shape(:edges_meet(one, other))
+        and one < other
+        and model.edges_meet(grown, one, other)
+      continue
+    }
+
+    expect model.is_simple(grown)
+    polygon = grown
   }
 }

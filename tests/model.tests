@@ -40,6 +40,15 @@ pub fn is_simple(polygon: Polygon) -> Bool {
   polygon.size >= 3
 }
 
+// Whether two edges cross, or one has a corner of the other that doesn't just join them.
+pub fn edges_meet(polygon: Polygon, one: Int, other: Int) -> Bool {
+  (one_end, other_end) = ((one + 1) % polygon.size, (other + 1) % polygon.size)
+  (a, b, c, d) = (polygon[one], polygon[one_end], polygon[other], polygon[other_end])
+  (side(a, b, c) * side(a, b, d) < 0 and side(c, d, a) * side(c, d, b) < 0)
+    or (one_end != other and (is_on(b, c, d) or is_on(c, a, b)))
+    or (other_end != one and (is_on(a, c, d) or is_on(d, a, b)))
+}
+
 // Clips one ear after another from a counterclockwise ring of corners. `sign` gives the sign of
 // `side` for three of them.
 pub fn ears(take rest: List<Int>, sign: fn(Int, Int, Int) -> Int) -> List<List<Int>> {

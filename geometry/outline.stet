@@ -5,6 +5,7 @@ import big { Integer }
 import ../exact/grid { Vector }
 import ../exact/rotation { Rotation }
 import ./polygon { Vertex }
+import ./reach { Reach, Runs }
 
 // Where a direction leads from a point: along the point's circle, out of it or into it. The cases
 // are in counterclockwise order around the point. Turning about the pivot never changes a heading.
@@ -58,9 +59,6 @@ fn Edge.new(start: Vertex, end: Vector) -> Edge {
 // Whether the edge is nearest to the pivot somewhere between its ends.
 pub fn Edge.dips(self) -> Bool { @from_start is :inward and @from_end is :inward }
 
-// The least and the greatest integer radius whose circle meets an edge.
-data Reach { near: Integer, far: Integer }
-
 fn Edge.reach(self) -> Reach {
   claim @line_meets(result.near)
 
@@ -108,9 +106,13 @@ pub fn Location.rotation_from(self, corner: Vector) -> Rotation {
 pub type Outline {
   pub readonly edges: List<Edge>,
   reaches: List<Reach>,
+  runs: Runs,
   corners_by_radius: List<Size>,
+  // This means nothing if the pivot is on the outline.
+  surrounds_pivot: Bool,
 }
   claim @edges.size > 0 and @edges.size == @reaches.size == @corners_by_radius.size
+  claim @runs.edge_count == @edges.size
   claim every corner in @corners_by_radius { corner < @edges.size }
   claim every i in 0..@edges.size { @edges[i].line_meets(@reaches[i].near) }
   claim is_by_radius(@corners_by_radius, @edges)
@@ -121,7 +123,14 @@ pub fn Outline.new(ring: [Vertex]) -> Outline {
   edges = List.filled_by(ring.size, i => Edge(ring[i], ring[(i + 1) % ring.size].at))
   var corners_by_radius = List.filled_by(ring.size, i => Size(i))
   corners_by_radius.sort_with((a, b) => edges[a].start_radius.compare(edges[b].start_radius) < 0)
-  Outline { edges, reaches: edges.map(edge => edge.reach()), corners_by_radius }
+  reaches = edges.map(edge => edge.reach())
+  Outline {
+    runs: Runs(reaches),
+    surrounds_pivot: surround_pivot(edges),
+    edges,
+    reaches,
+    corners_by_radius,
+  }
 }
 
 // Returns each corner of other, with each spot where its circle meets this outline. A corner on
@@ -130,9 +139,15 @@ pub fn Outline.spots_met_by(self, other: Outline) -> List<(Size, Spot)> {
   claim every pair in result { @is_met(pair.1, other, pair.0) }
 
   var found = List<(Size, Spot)>()
-  for index, edge in @edges {
+  for index in @runs.edges_where(run => not other.corners_in(run).is_empty()) {
+    invariant every pair in found { @is_met(pair.1, other, pair.0) }
+
+    edge = @edges[index]
     for corner in other.corners_in(@reaches[index]) {
+      invariant every pair in found { @is_met(pair.1, other, pair.0) }
+
       radius = other.edges[corner].start_radius
+      prove edge.line_meets(radius)
       if radius.is_zero() { continue }
       if radius == edge.start_radius { found.push((corner, :corner(index))) }
       for heading in edge.headings_at(radius) { found.push((corner, :edge(index, heading))) }
@@ -199,7 +214,7 @@ pub fn Outline.locate(self, spot: Spot, radius: Integer) -> Location {
 // it.
 pub fn Outline.nests_with(self, other: Outline) -> Bool {
   outer = if @outer_radius().compare(other.outer_radius()) > 0 { self } else { other }
-  outer.surrounds_pivot()
+  outer.surrounds_pivot
 }
 
 // The radius of the corner that's farthest from the pivot.
@@ -207,10 +222,9 @@ fn Outline.outer_radius(self) -> Integer {
   @edges[@corners_by_radius[@edges.size - 1]].start_radius
 }
 
-// Whether the pivot is inside. It mustn't be on the outline itself.
-fn Outline.surrounds_pivot(self) -> Bool {
+fn surround_pivot(edges: [Edge]) -> Bool {
   // This counts the edges that cross the positive x axis.
-  crossings = @edges.count(edge => {
+  crossings = edges.count(edge => {
     starts_below = edge.start.at.y.negative
     ends_below = edge.start.at.y.add(edge.along.y).negative
     starts_below != ends_below and edge.moment().negative == ends_below

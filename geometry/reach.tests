@@ -1,0 +1,26 @@
+import random
+
+fn Reach.has(self, radius: Integer) -> Bool {
+  @near.compare(radius) <= 0 and radius.compare(@far) <= 0
+}
+
+test "every edge that a circle meets is found, with at most one neighbor" {
+  size = each(3..70)
+  var rng = random.new(u64(size)), radius = 0
+  edges = List.filled_by(size, _ => {
+    before = radius
+    radius += rng.between(-3, 3)
+    Reach {
+      near: Integer.from_int(min(before, radius)),
+      far: Integer.from_int(max(before, radius)),
+    }
+  })
+
+  runs = Runs(edges)
+  for circle in -30..=30 {
+    is_met = edges.map(edge => edge.has(Integer.from_int(circle)))
+    expected =
+      List.filled_by(size, i => Size(i)).filter(i => is_met[i] or is_met.get(i ^ 1) == true)
+    expect runs.edges_where(run => run.has(Integer.from_int(circle))) == expected
+  }
+}

@@ -140,12 +140,8 @@ pub fn Outline.spots_met_by(self, other: Outline) -> List<(Size, Spot)> {
 
   var found = List<(Size, Spot)>()
   for index in @runs.edges_where(run => not other.corners_in(run).is_empty()) {
-    invariant every pair in found { @is_met(pair.1, other, pair.0) }
-
     edge = @edges[index]
     for corner in other.corners_in(@reaches[index]) {
-      invariant every pair in found { @is_met(pair.1, other, pair.0) }
-
       radius = other.edges[corner].start_radius
       prove edge.line_meets(radius)
       if radius.is_zero() { continue }

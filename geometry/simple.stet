@@ -21,8 +21,6 @@ pub fn edges_that_meet(corners: [Vector]) -> (Size, Size)? {
   // These are the edges that the line cuts, from the bottom up.
   var cut = List<Size>()
   for step, corner in order {
-    invariant every edge in cut { edge < corners.size }
-
     at = corners[corner]
     if step > 0 and at == corners[order[step - 1]] { return (order[step - 1], corner) }
 

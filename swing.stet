@@ -35,15 +35,21 @@ pub type Direction = meeting.Direction
 
 pub data Obstacle { label: Text, corners: List<Point> }
 
-// A bad obstacle is named by its label.
-pub type Invalid = pivot_not_finite | shape(Flaw) | obstacle(Text, Flaw)
+// Labels may be shared, so `obstacle` is a place in the caller's list, as it is in a contact.
+pub data ObstacleName { obstacle: Size, label: Text }
+
+pub ObstacleName is Shown {
+  fn text(self) -> Text { "obstacle {@obstacle} (\"{@label}\")" }
+}
+
+pub type Invalid = pivot_not_finite | shape(Flaw) | obstacle(ObstacleName, Flaw)
 
 pub Invalid is Shown {
   fn text(self) -> Text {
     match self {
       :pivot_not_finite => "the pivot isn't finite"
       :shape(flaw) => "the shape isn't a simple polygon: {flaw}"
-      :obstacle(label, flaw) => "the obstacle \"{label}\" isn't a simple polygon: {flaw}"
+      :obstacle(name, flaw) => "{name} isn't a simple polygon: {flaw}"
     }
   }
 }
@@ -62,8 +68,8 @@ pub Refused is Shown {
 // One shape's whole turn about one pivot.
 pub type Swing {
   pub readonly free: Free,
-  // The labels of the obstacles that overlap the shape at angle 0, in the order they were given.
-  pub readonly overlapping: List<Text>,
+  // The obstacles that overlap the shape at angle 0, in the order they were given.
+  pub readonly overlapping: List<ObstacleName>,
 }
   // The ranges are in rising order, and no angle is listed twice, even a whole turn apart.
   claim if @free is :ranges(listed) { free.are_apart(listed) and free.are_within_a_turn(listed) }
@@ -108,7 +114,9 @@ fn Swing.from_marks(scene: Scene, marks: [Mark]) -> Swing {
     } else {
       :everywhere
     },
-    overlapping: at_start.keys().sorted().map(index => scene.labels[index]),
+    overlapping: at_start.keys()
+      .sorted()
+      .map(obstacle => ObstacleName { obstacle, label: scene.labels[obstacle] }),
   }
 }
 
@@ -206,9 +214,9 @@ fn checked_scene(shape: [Point], pivot: Point, obstacles: [Obstacle]) -> Scene f
   units = Grid(pivot, points.filter(point => point.is_finite()))
   Scene {
     shape: Outline(polygon.vertices(shape, units)) catch flaw { fail Invalid.shape(flaw) },
-    obstacles: obstacles.map(obstacle => {
-      Outline(polygon.vertices(obstacle.corners, units)) catch flaw {
-        fail Invalid.obstacle(obstacle.label, flaw)
+    obstacles: List.filled_by(obstacles.size, i => {
+      Outline(polygon.vertices(obstacles[i].corners, units)) catch flaw {
+        fail Invalid.obstacle(ObstacleName { obstacle: i, label: obstacles[i].label }, flaw)
       }
     }),
     labels: obstacles.map(obstacle => obstacle.label),

@@ -4,7 +4,7 @@ import math { tau }
 import random { Rng }
 import swing { Point, Stop, Swing }
 import ./fine_model
-import ./helpers { labeled }
+import ./helpers { labeled, named }
 import ./model { Dot }
 import ./random_scenes { random_scene }
 
@@ -28,7 +28,7 @@ fn check(edit rng: Rng, place: fn(Dot) -> Point) -> fine_model.Answer {
   obstacles = labeled(polygons)
   found = Swing(shape, pivot, obstacles)
   expected = fine_model.answer(shape, pivot, polygons)
-  expect found.overlapping == expected.overlapping.map(i => obstacles[i].label)
+  expect found.overlapping == expected.overlapping.map(i => named(i, obstacles[i].label))
   expect (found.free is :everywhere) == (expected.is_ever_free and expected.highs.is_empty())
 
   if found.free is :ranges(ranges) {

@@ -2,8 +2,8 @@
 
 import math { tau }
 import random
-import swing { Body, Point, Range, Stop, Swing }
-import ./helpers { labeled, swing_of }
+import swing { Body, ObstacleName, Point, Range, Stop, Swing }
+import ./helpers { labeled, named, swing_of }
 import ./model { Angle, Dot, Polygon, Spot }
 import ./random_scenes { Scene, random_dots, random_scene }
 
@@ -61,10 +61,10 @@ fn Scene.check(self) {
   obstacles = @obstacles.map(points)
   found = swing_of(points(@shape), obstacles)
 
-  var overlapping = List<Text>()
+  var overlapping = List<ObstacleName>()
   for i, obstacle in labeled(obstacles) {
     if model.overlaps(@shape, @obstacles[i], Angle { rise: 0, run: 1 }) {
-      overlapping.push(obstacle.label)
+      overlapping.push(named(i, obstacle.label))
     }
   }
 

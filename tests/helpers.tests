@@ -1,4 +1,4 @@
-import swing { Obstacle, Point, Swing }
+import swing { Obstacle, ObstacleName, Point, Swing }
 import ../geometry/shapes { corners, origin }
 
 // Its tip is corner 0, at (4, 0). Edge 2 runs there from the pivot.
@@ -15,6 +15,8 @@ pub fn labeled(obstacles: [List<Point>]) -> List<Obstacle> {
     corners: obstacles[i],
   })
 }
+
+pub fn named(obstacle: Size, label: Str) -> ObstacleName { ObstacleName { obstacle, label } }
 
 pub fn degrees(radians: F64) -> F64 { radians.to_degrees().round_to(2) }
 

@@ -1,7 +1,7 @@
 import math { pi, tau }
-import swing { Invalid, Point, Swing }
-import ../geometry/shapes { box, corners }
-import ./helpers { free_degrees, labeled, pointer, swing_of }
+import swing { Invalid, Obstacle, ObstacleName, Point, Swing }
+import ../geometry/shapes { box, corners, origin }
+import ./helpers { free_degrees, labeled, named, pointer, swing_of }
 
 fn free_of(shape: [Point], obstacles: [List<Point>]) -> Text {
   free_degrees(swing_of(shape, obstacles))
@@ -60,9 +60,9 @@ test "a shape isn't free while it's wholly inside an obstacle, or around one" {
 
 test "a shape that starts in overlap is told with what, and where it would be free" {
   found = swing_of(pointer, [box(3, -9, 9, 9), box(20, 0, 21, 1), box(2, -9, 9, 9)])
-  expect found.overlapping == ["a", "c"]
+  expect found.overlapping == [named(0, "a"), named(2, "c")]
   expect free_degrees(found) == "60 to 300"
-  expect swing_of(pointer, [pointer]).overlapping == ["a"]
+  expect swing_of(pointer, [pointer]).overlapping == [named(0, "a")]
   expect free_of(pointer, [box(-9, -9, 9, 9)]) == ""
 }
 
@@ -76,13 +76,40 @@ test "bad input is refused by name" {
   bad = each(F64.nan(), F64.infinity(), -F64.infinity())
   expect Swing(pointer, Point(0, bad), []) fails :pivot_not_finite
   expect swing_of(box(0, 0, bad, 1), []) fails :shape(:corner_not_finite(1))
-  expect swing_of(pointer, [box(0, 0, 1, bad)]) fails :obstacle("a", :corner_not_finite(2))
+  expect swing_of(pointer, [box(0, 0, 1, bad)]) fails :obstacle(
+    ObstacleName { obstacle: 0, label: "a" },
+    :corner_not_finite(2),
+  )
   expect swing_of([], []) fails :shape(:too_few_corners)
-  expect swing_of(pointer, [pointer, box(0, 2, 9, 2)]) fails :obstacle("b", :too_few_corners)
+  expect swing_of(pointer, [pointer, box(0, 2, 9, 2)]) fails :obstacle(
+    ObstacleName { obstacle: 1, label: "b" },
+    :too_few_corners,
+  )
 }
 
-expect "{Invalid.obstacle("jamb", :edges_meet(0, 2))}"
-  == "the obstacle \"jamb\" isn't a simple polygon: edges 0 and 2 cross, touch or overlap"
+expect "{Invalid.obstacle(named(7, "jamb"), :edges_meet(0, 2))}"
+  == "obstacle 7 (\"jamb\") isn't a simple polygon: edges 0 and 2 cross, touch or overlap"
+
+fn lever_and_walls(second: [Point]) -> Swing {
+  Swing(corners([(0, 0), (4, 0), (0, 1)]), origin, [
+    Obstacle { label: "wall", corners: box(-9, 2, 9, 3) },
+    Obstacle { label: "wall", corners: second },
+  ])
+}
+
+test "an overlap says which of two obstacles with one label is meant" {
+  expect lever_and_walls(box(2, -1, 3, 1)).overlapping == [named(1, "wall")]
+}
+
+test "a bad polygon says which of two obstacles with one label is meant" {
+  _ = lever_and_walls(corners([(5, 5), (6, 6), (6, 5), (5, 6)])) catch invalid {
+    expect invalid == :obstacle(named(1, "wall"), :edges_meet(0, 2))
+    expect "{invalid}".starts_with("obstacle 1 (\"wall\") isn't a simple polygon")
+    return
+  }
+
+  panic("its edges cross")
+}
 
 test "ranges that no float could tell apart are listed one float after another" {
   // The needle fits between the three hairs, all within 1e-298 of a quarter turn.

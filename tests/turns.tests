@@ -1,7 +1,7 @@
 import math { pi, tau }
 import swing { Point, Turn }
 import ../geometry/shapes { box, corners }
-import ./helpers { degrees, pointer, swing_of }
+import ./helpers { degrees, named, pointer, swing_of }
 
 const corridor = [box(-9, 2, 9, 9), box(-9, -9, 9, -2)]
 
@@ -77,7 +77,7 @@ test "a start may be whole turns away from its range" {
 test "a turn from an overlap is refused, however slight the overlap" {
   expect swing_of(pointer, corridor).turn(0.0, start: 1.0) fails :starts_in_overlap
   found = swing_of(box(0, 0, 4, 1), [each(box(2, -1, 3, 1e-300), box(2, 0.9999999999999999, 3, 2))])
-  expect found.overlapping == ["a"]
+  expect found.overlapping == [named(0, "a")]
   expect found.turn(each(-1.0, 1.0)) fails :starts_in_overlap
   expect found.first_stop(:clockwise) fails :starts_in_overlap
 }

@@ -65,6 +65,9 @@ pub Refused is Shown {
   }
 }
 
+// A start that's in an overlap counts as a stop that's within this many radians of it.
+const start_tolerance = 1e-9
+
 // One shape's whole turn about one pivot.
 pub type Swing {
   pub readonly free: Free,
@@ -121,12 +124,13 @@ fn Swing.from_marks(scene: Scene, marks: [Mark]) -> Swing {
 }
 
 // Returns what first stops a turn from the angle `start`, or none if the shape can spin forever.
+// A start near a stop counts as it does for `turn`.
 pub fn Swing.first_stop(self, direction: Direction, start: F64 = 0.0) -> Stop? fails Refused {
   claim if not start.is_finite() {
     fails :angle_not_finite
   } else if @free is :everywhere {
     succeeds and result is none
-  } else if @range_with(@listed_angle(start)) is some(range) {
+  } else if @range_with(@counted_angle(start)) is some(range) {
     succeeds
       and identical(result, some(if direction is :clockwise { range.low } else { range.high }))
   } else {
@@ -144,8 +148,9 @@ pub fn Swing.first_stop(self, direction: Direction, start: F64 = 0.0) -> Stop? f
 
 // Turns from the angle `start` by any amount, or as far as the shape can go. To turn it again, pass
 // the angle where it ended as the next start. That's exact, unlike rotating its corners yourself.
+// A start that's in an overlap counts as the stop at either end of it, if just one is within 1e-9.
 pub fn Swing.turn(self, amount: F64, start: F64 = 0.0) -> Turn fails Refused {
-  spec from = @listed_angle(start)
+  spec from = @counted_angle(start)
 
   // However large the turn is, the shape never leaves the range that it starts in.
   claim if succeeds and @range_with(from) is some(range) {
@@ -192,7 +197,7 @@ pub fn Swing.turn(self, amount: F64, start: F64 = 0.0) -> Turn fails Refused {
 }
 
 // Returns which range an angle is in, and the angle as that range has it, which may differ by some
-// whole turns.
+// whole turns. An angle that counts as a stop gets that stop's range and angle.
 fn place_among(listed: [Range], angle: F64) -> (Size, F64) fails Refused {
   claim if succeeds { result.0 < listed.size and listed[result.0].has(result.1) }
 
@@ -205,7 +210,31 @@ fn place_among(listed: [Range], angle: F64) -> (Size, F64) fails Refused {
     if listed.find_where(range => range.has(same)) is some(index) { return (index, same) }
   }
 
-  fail :starts_in_overlap
+  only_stop_near(listed, min(rest, across_zero), max(rest, across_zero))
+    else fail :starts_in_overlap
+}
+
+// Returns the range and the angle of the stop that a start in an overlap counts as. The start is
+// given on both sides of 0, a whole turn apart. Distances are measured through the overlap, so the
+// far end of a narrow range isn't near.
+fn only_stop_near(listed: [Range], below_zero: F64, angle: F64) -> (Size, F64)? {
+  if listed.is_empty() { return none }
+  last = listed.size - 1
+  (behind, past) = match listed.find_last_where(range => range.high.angle < angle) {
+    some(index) => (index, angle - listed[index].high.angle)
+    none => (last, angle + (tau - listed[last].high.angle))
+  }
+
+  (ahead, short) = match listed.find_where(range => angle < range.low.angle) {
+    some(index) => (index, listed[index].low.angle - angle)
+    none => (0, listed[0].low.angle - below_zero)
+  }
+
+  match (past <= start_tolerance, short <= start_tolerance) {
+    (true, false) => (behind, listed[behind].high.angle)
+    (false, true) => (ahead, listed[ahead].low.angle)
+    (true, true) | (false, false) => none
+  }
 }
 
 fn checked_scene(shape: [Point], pivot: Point, obstacles: [Obstacle]) -> Scene fails Invalid {
@@ -253,6 +282,35 @@ spec fn Swing.listed_angle(self, angle: F64) -> F64 {
   } else {
     max(angle % tau - tau, -almost_tau)
   }
+}
+
+// A start that's in no range stands for the stop at one end of its overlap, if just that one is
+// near.
+spec fn Swing.counted_angle(self, start: F64) -> F64 {
+  angle = @listed_angle(start)
+  :ranges(listed) = @free else return angle
+  if @range_with(angle) is not none or listed.size == 0 { return angle }
+
+  (below, above) = if start % tau < 0.0 { (start % tau, angle) } else { (angle, start % tau) }
+  (first, last) = (listed[0].low.angle, listed[listed.size - 1].high.angle)
+  if above > last {
+    return one_near(last, above - last, first, first - below) else angle
+  }
+
+  if above < first {
+    return one_near(last, above + (tau - last), first, first - above) else angle
+  }
+
+  behind = listed.last_where(range => range.high.angle < above) else return angle
+  ahead = listed.first_where(range => above < range.low.angle) else return angle
+  (high, low) = (behind.high.angle, ahead.low.angle)
+  one_near(high, above - high, low, low - above) else angle
+}
+
+spec fn one_near(stop: F64, distance: F64, other: F64, other_distance: F64) -> F64? {
+  if distance <= 1e-9 and other_distance > 1e-9 { return stop }
+  if other_distance <= 1e-9 and distance > 1e-9 { return other }
+  none
 }
 
 spec fn is_full(turn: Turn, target: F64) -> Bool {

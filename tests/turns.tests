@@ -74,12 +74,21 @@ test "a start may be whole turns away from its range" {
   expect outcome(found.turn(1.0, start: laps + pi)) == "210 on b"
 }
 
-test "a turn from an overlap is refused, however slight the overlap" {
+test "a turn from an overlap is refused, if it's too deep to be rounding" {
   expect swing_of(pointer, corridor).turn(0.0, start: 1.0) fails :starts_in_overlap
-  found = swing_of(box(0, 0, 4, 1), [each(box(2, -1, 3, 1e-300), box(2, 0.9999999999999999, 3, 2))])
+  found = swing_of(box(0, 0, 4, 1), [each(box(2, -1, 3, 1e-8), box(2, 0.99999999, 3, 2))])
   expect found.overlapping == [named(0, "a")]
   expect found.turn(each(-1.0, 1.0)) fails :starts_in_overlap
   expect found.first_stop(:clockwise) fails :starts_in_overlap
+}
+
+test "the slightest overlap is named, but the shape can turn out of it" {
+  (obstacle, away) = each((box(2, -1, 3, 1e-300), 1.0), (box(2, 0.9999999999999999, 3, 2), -1.0))
+  found = swing_of(box(0, 0, 4, 1), [obstacle])
+  expect found.overlapping == [named(0, "a")]
+  expect outcome(found.turn(away)) == if away > 0.0 { "57.3" } else { "302.7" }
+  expect found.turn(-away).stopped_by[0].label == "a"
+  expect found.turn(-away).angle == found.turn(0.0).angle
 }
 
 test "an angle that isn't finite is refused" {
@@ -90,13 +99,13 @@ test "an angle that isn't finite is refused" {
   expect found.first_stop(:clockwise, start: bad) fails :angle_not_finite
 }
 
-test "a start that's one float outside its range is refused" {
+test "a start that's one float outside its range counts as the stop" {
   resting = swing_of(box(0, 0, 4, 1), [box(-9, -9, 9, 0)])
-  expect resting.turn(1.0, start: each(-5e-324, -1e-17)) fails :starts_in_overlap
+  expect resting.turn(1.0, start: each(-5e-324, -1e-17)) == Turn { angle: 1.0, stopped_by: [] }
 
   found = swing_of(pointer, [box(-9, -9, 9, each(-0.1, -1.0, -2.0, -3.0))])
-  outside = found.turn(-2.0).angle.nextafter(-9.0)
-  expect found.turn(1.0, start: outside) fails :starts_in_overlap
+  stop = found.turn(-2.0).angle
+  expect found.turn(1.0, start: stop.nextafter(-9.0)) == Turn { angle: stop + 1.0, stopped_by: [] }
 }
 
 test "a start that's just behind a hair doesn't jump over it" {

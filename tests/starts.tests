@@ -1,0 +1,99 @@
+// Starts that are in an overlap, but near a stop.
+
+import math { pi, tau }
+import swing { Direction, Range, Stop, Swing, Turn }
+import ../geometry/shapes { box, corners }
+import ./helpers { named, swing_of }
+
+// It's free from -30 to 30 degrees, and from 150 to 210.
+fn lever() -> Swing {
+  swing_of(corners([(0, 0), (4, 0), (0, 1)]), [box(-9, 2, 9, 3), box(-9, -3, 9, -2)])
+}
+
+fn ranges_of(found: Swing) -> List<Range> {
+  :ranges(ranges) = found.free else panic("something stops it")
+  ranges
+}
+
+fn full(angle: F64) -> Turn { Turn { angle, stopped_by: [] } }
+fn stopped(stop: Stop) -> Turn { Turn { angle: stop.angle, stopped_by: stop.contacts } }
+
+fn contacts_of(turn: Turn) -> List<Text> { turn.stopped_by.map(contact => "{contact}") }
+
+test "a stop at -30 degrees may be given as 330" {
+  (found, start) = (lever(), 5.759586531581287)
+  Range { low, high } = ranges_of(found)[0]
+  expect found.turn(0.1, start) == full(low.angle + 0.1)
+  expect found.turn(0.1, start).angle.is_near(-0.4235987755983, 1e-13)
+  expect found.turn(-0.1, start) == stopped(low)
+  expect contacts_of(found.turn(-0.1, start)) == ["corner 1 of the shape on edge 2 of b"]
+  expect found.first_stop(:counterclockwise, start) == high
+  expect high.angle.is_near(pi / 6.0, 1e-15)
+}
+
+test "a free start stays put, one just past a stop moves to it, and a deeper one is refused" {
+  found = lever()
+  expect found.turn(0.0, start: 0.523598775) == full(0.523598775)
+  expect found.turn(0.0, start: 0.523598776) == full(ranges_of(found)[0].high.angle)
+  expect found.turn(0.0, start: 0.523598778) fails :starts_in_overlap
+}
+
+test "a stop is a start after up to a thousand whole turns" {
+  found = lever()
+  range = ranges_of(found)[each(0, 1)]
+  (stop, push) = each((range.low, -1.0), (range.high, 1.0))
+  for laps in -1000..=1000 {
+    start = stop.angle + F64(laps) * tau
+    expect found.turn(push, start) == stopped(stop)
+    expect found.turn(-push, start).stopped_by.is_empty()
+  }
+}
+
+test "a door that's closed a little into its jamb can be opened" {
+  found = swing_of(box(0, 0, 0.8, 0.04), [box(0.78, -0.1, 2, 1e-12)])
+  expect found.overlapping == [named(0, "a")]
+  [range] = ranges_of(found) else panic("there's one range")
+  expect range.low.angle.is_near(1.282e-12, 1e-15)
+  expect found.turn(1.0) == full(range.low.angle + 1.0)
+  expect found.turn(1.0).angle.is_near(1.000000000001282, 1e-15)
+  expect found.turn(-1.0) == stopped(range.low)
+  expect contacts_of(found.turn(-1.0)) == ["corner 3 of a on edge 0 of the shape"]
+  expect found.first_stop(:clockwise) == range.low
+}
+
+test "a start that's near both ends of its overlap is refused" {
+  needle = corners([(0, 0.999999999), (0.1, 2), (-0.1, 2)])
+  found = swing_of(corners([(0, -0.1), (1, 0), (0, 0.1)]), [needle])
+  start = 1.5707963267948966
+  expect found.turn(each(-1.0, 0.0, 1.0), start) fails :starts_in_overlap
+  expect found.first_stop(each(Direction.all), start) fails :starts_in_overlap
+}
+
+test "a start near a tight fit is stopped both ways" {
+  found = swing_of(box(-1, -1, 1, 1), [box(-9, 1, 9, 2), box(-9, -2, 9, -1)])
+  Range { low, high } = ranges_of(found)[1]
+  expect low.angle == pi / 2.0 and high.angle == pi / 2.0
+  expect found.turn(0.5, start: 1.5707963272) == stopped(high)
+  expect found.turn(-0.5, start: 1.5707963272) == stopped(low)
+}
+
+test "the far end of the only range isn't near, however narrow the range is" {
+  found = swing_of(box(-2, 0, 2, 1), [box(-9, -9, 9, each(0.0, -2e-10))])
+  [range] = ranges_of(found) else panic("there's one range")
+  expect found.turn(0.0, start: 4e-10) == full(range.high.angle)
+  expect found.turn(0.0, start: -4e-10) == full(range.low.angle)
+}
+
+test "a start that's exactly 1e-9 from a stop is near, and the next float isn't" {
+  (wall, start) = each((box(2, -1, 3, 0), -1e-9), (box(2, 1, 3, 2), 1e-9))
+  found = swing_of(box(0, 0, 4, 1), [wall])
+  expect found.turn(0.0, start) == full(0.0)
+  expect found.turn(0.0, start: start.nextafter(2.0 * start)) fails :starts_in_overlap
+}
+
+test "every start is refused if no angle is free" {
+  found = swing_of(box(0, 0, 1, 1), [box(-9, -9, 9, 9)])
+  start = each(0.0, -1e-10, 1.0, tau)
+  expect found.turn(1.0, start) fails :starts_in_overlap
+  expect found.first_stop(:clockwise, start) fails :starts_in_overlap
+}

@@ -2,7 +2,7 @@
 
 import math { tau }
 import random
-import swing { Body, ObstacleName, Point, Range, Stop, Swing }
+import swing { Body, ObstacleName, Point, Range, Stop, Swing, Turn }
 import ./helpers { labeled, named, swing_of }
 import ./model { Angle, Dot, Polygon, Spot }
 import ./random_scenes { Scene, random_dots, random_scene }
@@ -86,6 +86,8 @@ fn Scene.check(self) {
     expect low == high
       or [low + nudge, (low + high) / 2.0, high - nudge].all(inside => @is_free(Angle.near(inside)))
     check_laps(found, range)
+    check_rounded_stop(found, range.low, -1.0)
+    check_rounded_stop(found, range.high, 1.0)
   }
 }
 
@@ -100,6 +102,18 @@ fn check_laps(found: Swing, range: Range) {
       expect found.turn(0.0, start: inside + laps * tau).angle.is_near(inside, 1e-11)
     }
   }
+}
+
+// However a caller keeps a stop's angle, the shape can turn away from the stop and not through it.
+fn check_rounded_stop(found: Swing, stop: Stop, onward: F64) {
+  degrees = stop.angle.to_degrees()
+  starts = [degrees, degrees.floor_mod(360.0), degrees - 360_000.0, degrees + 360_000.0]
+  for start in starts.map(kept => kept.to_radians()) + [stop.angle + onward * 9e-10] {
+    expect found.turn(onward, start) == Turn { angle: stop.angle, stopped_by: stop.contacts }
+    expect found.turn(-onward, start).angle.is_near(found.turn(-onward, stop.angle).angle, 1e-11)
+  }
+
+  expect found.turn(0.0, start: stop.angle + onward * 1.1e-9) fails :starts_in_overlap
 }
 
 test "ranges, stops and contacts agree with the model" {

@@ -1,7 +1,8 @@
 // Starts that are in an overlap, but near a stop.
 
 import math { pi, tau }
-import swing { Direction, Range, Stop, Swing, Turn }
+import random
+import swing { Direction, Point, Range, Stop, Swing, Turn }
 import ../geometry/shapes { box, corners }
 import ./helpers { named, swing_of }
 
@@ -96,4 +97,89 @@ test "every start is refused if no angle is free" {
   start = each(0.0, -1e-10, 1.0, tau)
   expect found.turn(1.0, start) fails :starts_in_overlap
   expect found.first_stop(:clockwise, start) fails :starts_in_overlap
+}
+
+fn turned(polygon: [Point], angle: F64) -> List<Point> {
+  (cos, sin) = (angle.cos(), angle.sin())
+  polygon.map(point => Point(cos * point.x - sin * point.y, sin * point.x + cos * point.y))
+}
+
+test "a closed door opens, and goes no further in, however its plan has been turned" {
+  var overlaps = 0
+  for degree in 0..360 {
+    angle = F64(degree).to_radians()
+    found = swing_of(turned(box(0, 0, 0.8, 0.04), angle), [turned(box(0.78, -0.1, 2, 0), angle)])
+    overlaps += found.overlapping.size
+    expect found.turn(1.0).stopped_by.is_empty() and found.turn(1.0).angle.is_near(1.0, 1e-14)
+    expect found.turn(-1.0).stopped_by[0].label == "a"
+      and found.turn(-1.0).angle.is_near(0.0, 1e-14)
+  }
+
+  expect overlaps >= 100
+}
+
+// A slow model. It writes out every stop over several turns, and looks at the two beside a start.
+
+data Unrolled { at: F64, listed: F64, begins_overlap: Bool }
+
+fn unrolled(ranges: [Range]) -> List<Unrolled> {
+  var stops = List<Unrolled>()
+  for laps in -4..=4 {
+    for range in ranges {
+      for (listed, begins_overlap) in [(range.low.angle, false), (range.high.angle, true)] {
+        stops.push(Unrolled { at: listed + F64(laps) * tau, listed, begins_overlap })
+      }
+    }
+  }
+
+  stops
+}
+
+type Verdict = free(F64) | stop(F64) | both_near | neither_near
+
+fn verdict(stops: [Unrolled], start: F64) -> Verdict {
+  next = stops.count(stop => stop.at < start)
+  (behind, ahead) = (stops[next - 1], stops[next])
+  if not behind.begins_overlap { return :free(behind.listed + (start - behind.at)) }
+  match [behind, ahead].filter(stop => (stop.at - start).abs() <= 1e-9) {
+    [] => :neither_near
+    [stop] => :stop(stop.listed)
+    else => :both_near
+  }
+}
+
+test "starts among thin overlaps and narrow ranges agree with the model" {
+  // The hairs crowd one angle, which may be where the last range meets the first.
+  center = each(0.0, 1.0, pi, -1.0)
+  var rng = random.new(7), stop_count = 0, both_count = 0
+  for _ in 0..100 {
+    hairs = List.filled_by(rng.between(1, 4), _ => {
+      bottom = 1.6e-8 * (rng.float() - 0.5)
+      turned(box(2, bottom, 2.1, bottom + 1e-11 + 5e-9 * rng.float()), center)
+    })
+
+    found = swing_of(box(1, 0, 4, 1e-12), hairs)
+    stops = unrolled(ranges_of(found))
+    for _ in 0..100 {
+      start = center + 1.6e-8 * (rng.float() - 0.5) + F64(rng.between(-2, 2)) * tau
+      (amount, direction) = (8.0 * rng.float() - 4.0, Direction.all[rng.below(2)])
+      expected = verdict(stops, start)
+      if expected is :both_near { both_count += 1 }
+      match expected {
+        :free(angle) => expect found.turn(0.0, start).angle.is_near(angle, 1e-14)
+        :stop(angle) => {
+          stop_count += 1
+          expect found.turn(0.0, start) == full(angle)
+          expect found.turn(amount, start) == found.turn(amount, start: angle)
+          expect found.first_stop(direction, start) == found.first_stop(direction, start: angle)
+        }
+        :both_near | :neither_near => {
+          expect found.turn(amount, start) fails :starts_in_overlap
+          expect found.first_stop(direction, start) fails :starts_in_overlap
+        }
+      }
+    }
+  }
+
+  expect stop_count >= 500 and both_count >= 100
 }

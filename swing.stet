@@ -199,6 +199,8 @@ pub fn Swing.turn(self, amount: F64, start: F64 = 0.0) -> Turn fails Refused {
 // Returns which range an angle is in, and the angle as that range has it, which may differ by some
 // whole turns. An angle that counts as a stop gets that stop's range and angle.
 fn place_among(listed: [Range], angle: F64) -> (Size, F64) fails Refused {
+  proved require free.are_apart(listed)
+
   claim if succeeds { result.0 < listed.size and listed[result.0].has(result.1) }
 
   if listed.find_where(range => range.has(angle)) is some(index) { return (index, angle) }
@@ -218,6 +220,16 @@ fn place_among(listed: [Range], angle: F64) -> (Size, F64) fails Refused {
 // given on both sides of 0, a whole turn apart. Distances are measured through the overlap, so the
 // far end of a narrow range isn't near.
 fn only_stop_near(listed: [Range], below_zero: F64, angle: F64) -> (Size, F64)? {
+  proved require free.are_apart(listed)
+  proved require every range in listed { not range.has(angle) }
+
+  claim match result {
+    some((index, stop)) => index < listed.size
+      and listed[index].has(stop)
+      and identical(counted_stop(listed, below_zero, angle), some(stop))
+    none => counted_stop(listed, below_zero, angle) is none
+  }
+
   if listed.is_empty() { return none }
   last = listed.size - 1
   (behind, past) = match listed.find_last_where(range => range.high.angle < angle) {
@@ -284,33 +296,32 @@ spec fn Swing.listed_angle(self, angle: F64) -> F64 {
   }
 }
 
-// A start that's in no range stands for the stop at one end of its overlap, if just that one is
-// near.
+// A start that's still in no range stands for a stop, if there's one that it counts as.
 spec fn Swing.counted_angle(self, start: F64) -> F64 {
-  angle = @listed_angle(start)
+  (rest, angle) = (start % tau, @listed_angle(start))
   :ranges(listed) = @free else return angle
-  if @range_with(angle) is not none or listed.size == 0 { return angle }
+  if @range_with(angle) is not none { return angle }
+  counted_stop(listed, min(rest, angle), max(rest, angle)) else angle
+}
 
-  (below, above) = if start % tau < 0.0 { (start % tau, angle) } else { (angle, start % tau) }
+// The overlap is before the first range, between two, or after the last.
+spec fn counted_stop(listed: [Range], below_zero: F64, angle: F64) -> F64? {
+  if listed.size == 0 { return none }
   (first, last) = (listed[0].low.angle, listed[listed.size - 1].high.angle)
-  if above > last {
-    return one_near(last, above - last, first, first - below) else angle
+  if angle < first {
+    one_near(last, angle + (tau - last), first, first - angle)
+  } else if angle <= last {
+    high = (try listed.last_where(range => range.high.angle < angle)).high.angle
+    low = (try listed.first_where(range => angle < range.low.angle)).low.angle
+    one_near(high, angle - high, low, low - angle)
+  } else {
+    one_near(last, angle - last, first, first - below_zero)
   }
-
-  if above < first {
-    return one_near(last, above + (tau - last), first, first - above) else angle
-  }
-
-  behind = listed.last_where(range => range.high.angle < above) else return angle
-  ahead = listed.first_where(range => above < range.low.angle) else return angle
-  (high, low) = (behind.high.angle, ahead.low.angle)
-  one_near(high, above - high, low, low - above) else angle
 }
 
 spec fn one_near(stop: F64, distance: F64, other: F64, other_distance: F64) -> F64? {
-  if distance <= 1e-9 and other_distance > 1e-9 { return stop }
-  if other_distance <= 1e-9 and distance > 1e-9 { return other }
-  none
+  if (distance <= 1e-9) == (other_distance <= 1e-9) { return none }
+  if distance <= 1e-9 { stop } else { other }
 }
 
 spec fn is_full(turn: Turn, target: F64) -> Bool {

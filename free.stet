@@ -56,6 +56,10 @@ pub spec fn has_zero(ranges: [Range]) -> Bool {
   ranges.size > 0 and ranges[0].low.angle <= 0.0 <= ranges[0].high.angle
 }
 
+pub spec fn end_in_first_turn(ranges: [Range]) -> Bool {
+  every range in ranges { 0.0 <= range.high.angle < tau }
+}
+
 // No angle in a range reaches any range again when it's moved by a whole turn, either way.
 pub spec fn are_within_a_turn(ranges: [Range]) -> Bool {
   every one in ranges {

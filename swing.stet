@@ -6,6 +6,8 @@
 
 pub module
 
+part proofs/starts
+
 // Every index, sum and `where` is proved. README.md lists the calls of `panic` that are left.
 must only panic explicitly
 
@@ -76,6 +78,8 @@ pub type Swing {
 }
   // The ranges are in rising order, and no angle is listed twice, even a whole turn apart.
   claim if @free is :ranges(listed) { free.are_apart(listed) and free.are_within_a_turn(listed) }
+  // Each ends from 0 to just before a full turn.
+  claim if @free is :ranges(listed) { free.end_in_first_turn(listed) }
   // Angle 0 is free, and is in the first range, just if no obstacle is said to overlap there.
   claim @overlapping.is_empty() == match @free {
     :everywhere => true
@@ -289,11 +293,11 @@ spec fn Swing.range_with(self, angle: F64) -> Range? {
 spec fn Swing.listed_angle(self, angle: F64) -> F64 {
   if @range_with(angle) is not none { return angle }
   if @range_with(angle % tau) is not none { return angle % tau }
-  if angle % tau < 0.0 {
-    min(angle % tau + tau, almost_tau)
-  } else {
-    max(angle % tau - tau, -almost_tau)
-  }
+  other_side_of_zero(angle % tau)
+}
+
+spec fn other_side_of_zero(rest: F64) -> F64 {
+  if rest < 0.0 { min(rest + tau, almost_tau) } else { max(rest - tau, -almost_tau) }
 }
 
 // A start that's still in no range stands for a stop, if there's one that it counts as.
@@ -324,6 +328,15 @@ spec fn one_near(stop: F64, distance: F64, other: F64, other_distance: F64) -> F
   if distance <= 1e-9 { stop } else { other }
 }
 
+spec fn is_whole_turns_from(angle: F64, other: F64) -> Bool {
+  is_near(angle, other)
+    or is_near(angle, other + tau)
+    or is_near(angle, other + 2.0 * tau)
+    or is_near(angle, other - tau)
+}
+
+spec fn is_near(angle: F64, other: F64) -> Bool { (angle - other).abs() <= 1e-9 + 1e-13 }
+
 spec fn is_full(turn: Turn, target: F64) -> Bool {
   turn.angle == target and turn.stopped_by.is_empty()
 }
@@ -342,4 +355,29 @@ proof fn full_turn_leaves(low: F64, high: F64, start: F64, amount: F64) {
   prove low.is_finite() and high.is_finite() and start.is_finite()
   prove high - tau == high + -tau
   prove low + tau <= start + tau and start + -tau <= high + -tau
+}
+
+// A start that's accepted is moved by whole turns, and otherwise by no more than 1e-9 and rounding.
+pub proof fn start_stays_near(found: Swing, start: F64) {
+  // This holds for every finite start, but the prover can't follow `%`.
+  require (start % tau).abs() < tau
+
+  spec from = found.counted_angle(start)
+  claim from == start or is_whole_turns_from(from, start % tau)
+
+  :ranges(listed) = found.free else {
+    across_zero_is_near(start % tau, found.listed_angle(start))
+    return
+  }
+
+  (rest, angle) = (start % tau, found.listed_angle(start))
+  if found.range_with(start) is not none { return }
+  if found.range_with(rest) is not none { return }
+  across_zero_is_near(rest, angle)
+  if found.range_with(angle) is not none { return }
+  (below, above) = (min(rest, angle), max(rest, angle))
+  stop = counted_stop(listed, below, above) else return
+  prove not listed[0].has(below)
+  stop_is_near(listed, below, above, stop)
+  laps_add_up(rest, angle, stop)
 }

@@ -4,7 +4,7 @@
 // would then be on both sides of an obstacle.
 
 import math { tau }
-import ../free { Range, Stop, are_apart, are_within_a_turn, has_zero }
+import ../free { Range, Stop, are_apart, are_within_a_turn, end_in_first_turn, has_zero }
 
 // No range reaches farther from 0 than this.
 pub const almost_tau = tau.nextafter(0.0)
@@ -13,7 +13,7 @@ pub const almost_tau = tau.nextafter(0.0)
 pub fn opened(ranges: [Range]) -> List<Range> {
   proved require are_apart(ranges) and every range in ranges { range.high.angle >= 0.0 }
 
-  claim are_apart(result) and are_within_a_turn(result)
+  claim are_apart(result) and are_within_a_turn(result) and end_in_first_turn(result)
   claim has_zero(result) == has_zero(ranges)
   claim are_opened(result, ranges)
 

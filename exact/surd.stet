@@ -37,6 +37,16 @@ pub fn Surd.times(self, scale: Integer) -> Surd {
   Surd { whole: @whole.mul(scale), factor: @factor.mul(scale), radicand: @radicand }
 }
 
+// The two have to have the same radicand.
+pub fn Surd.sub(self, other: Surd) -> Surd {
+  Surd { whole: @whole.sub(other.whole), factor: @factor.sub(other.factor), radicand: @radicand }
+}
+
+// Returns the number with its root term cut to a whole number, so it's off by less than 1.
+pub fn Surd.truncated(self) -> Integer {
+  @whole.add(@root_term_squared().magnitude.sqrt().to_integer().mul_int(@factor.sign()))
+}
+
 // Returns self / divisor, to within the float's last bit. The quotient has to fit in a float.
 pub fn Surd.divide_to_float(self, divisor: Integer) -> F64 {
   whole = @whole.shl(root_bits)
@@ -52,7 +62,7 @@ pub fn Surd.divide_to_float(self, divisor: Integer) -> F64 {
 }
 
 // Returns the sign of a + b from the signs of a and b, and only if it must, that of a² - b².
-fn sign_of_sum(first: Sign, second: Sign, compare_squares: fn() -> Sign) -> Sign {
+pub fn sign_of_sum(first: Sign, second: Sign, compare_squares: fn() -> Sign) -> Sign {
   if first * second >= 0 { (first + second).sign() } else { first * compare_squares() }
 }
 
@@ -62,7 +72,7 @@ fn Surd.root_term_squared(self) -> Integer { @factor.mul(@factor).mul(@radicand)
 
 fn Surd.times_conjugate(self) -> Integer { @whole.mul(@whole).sub(@root_term_squared()) }
 
-fn Surd.squared(self) -> Surd {
+pub fn Surd.squared(self) -> Surd {
   claim result.exact() == @exact().squared()
 
   Surd {

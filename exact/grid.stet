@@ -11,9 +11,17 @@ pub fn Point.is_finite(self) -> Bool { @x.is_finite() and @y.is_finite() }
 // A direction, or a position as seen from the pivot, in a Grid's units.
 pub data Vector { x: Integer, y: Integer }
 
+pub fn Vector.zero() -> Vector { Vector { x: Integer.from_int(0), y: Integer.from_int(0) } }
+
 pub fn Vector.sub(self, other: Vector) -> Vector {
   Vector { x: @x.sub(other.x), y: @y.sub(other.y) }
 }
+
+pub fn Vector.times(self, scale: Integer) -> Vector {
+  Vector { x: @x.mul(scale), y: @y.mul(scale) }
+}
+
+pub fn Vector.mirrored(self) -> Vector { Vector { x: @x, y: @y.neg() } }
 
 pub fn Vector.dot(self, other: Vector) -> Integer { @x.mul(other.x).add(@y.mul(other.y)) }
 

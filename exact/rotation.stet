@@ -19,11 +19,7 @@ pub fn Rotation.inverse(self) -> Rotation {
   claim result.cosine() == @cosine() and result.sine() == @sine().times(-1)
   claim result.length == @length
 
-  Rotation {
-    ..self,
-    whole: Vector { x: @whole.x, y: @whole.y.neg() },
-    factor: Vector { x: @factor.x, y: @factor.y.neg() },
-  }
+  Rotation { ..self, whole: @whole.mirrored(), factor: @factor.mirrored() }
 }
 
 pub fn Rotation.is_zero(self) -> Bool {
@@ -67,8 +63,13 @@ pub fn Rotation.cross_sign(self, moving: Vector, fixed: Vector) -> Sign {
 }
 
 pub fn Rotation.radians(self) -> Radians {
-  from_axis = @y().divide_to_float(@length).abs().atan2(@x().divide_to_float(@length))
-  angle = if @y().sign() < 0 { tau - from_axis } else { from_axis }
+  radians_of(@x().divide_to_float(@length), @y().divide_to_float(@length), @y().sign() < 0)
+}
+
+// The sine may have been rounded to 0, so it can't say which half of the turn the angle is in.
+pub fn radians_of(cosine: F64, sine: F64, is_past_half: Bool) -> Radians {
+  from_axis = sine.abs().atan2(cosine)
+  angle = if is_past_half { tau - from_axis } else { from_axis }
   Radians.of(angle) else panic("the arctangent of a finite point is within half a turn")
 }
 

@@ -1,0 +1,56 @@
+// An exact angle of either kind. A touch's has one root in it, and is much the quicker to work
+// with. Where a corner is a gap away from an edge, the roots may be nested.
+
+import ./position { Position }
+import ./rotation { Radians, Rotation, radians_of }
+
+pub type Angle = simple(Rotation) | nested(Position)
+
+pub fn Angle.inverse(self) -> Angle {
+  match self {
+    :simple(turn) => :simple(turn.inverse())
+    :nested(turn) => :nested(turn.mirrored())
+  }
+}
+
+pub fn Angle.is_zero(self) -> Bool {
+  match self {
+    :simple(turn) => turn.is_zero()
+    :nested(turn) => turn.y().sign() == 0 and turn.x().sign() > 0
+  }
+}
+
+// Returns -1, 0 or 1, taking both as counterclockwise angles of less than a full turn.
+pub fn Angle.compare(self, other: Angle) -> Int {
+  match (self, other) {
+    (:simple(a), :simple(b)) => a.compare(b)
+    (:simple(a), :nested(b)) => compare_nested(as_nested(a), b)
+    (:nested(a), :simple(b)) => compare_nested(a, as_nested(b))
+    (:nested(a), :nested(b)) => compare_nested(a, b)
+  }
+}
+
+pub fn Angle.radians(self) -> Radians {
+  match self {
+    :simple(turn) => turn.radians()
+    :nested(turn) => {
+      (x, y) = (turn.x(), turn.y())
+      radians_of(x.divide_to_float(turn.divisor), y.divide_to_float(turn.divisor), y.sign() < 0)
+    }
+  }
+}
+
+fn as_nested(turn: Rotation) -> Position {
+  Position.with_root(turn.whole, turn.factor, turn.radicand, turn.length)
+}
+
+fn compare_nested(a: Position, b: Position) -> Int {
+  is_past_half = a.y().sign() < 0
+  if is_past_half != (b.y().sign() < 0) {
+    return if is_past_half { 1 } else { -1 }
+  }
+
+  // The cosine falls during the first half of a turn, and rises during the second.
+  by_cosine = a.x().times(b.divisor).compare(b.x().times(a.divisor))
+  if is_past_half { by_cosine } else { -by_cosine }
+}

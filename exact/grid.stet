@@ -53,6 +53,20 @@ pub fn Grid.place(self, point: Point) -> Vector {
   scaled(point, @places).sub(@pivot)
 }
 
+// A length of units / scale, in a Grid's units.
+pub data Length { units: Integer, scale: Integer }
+
+// A length that's finer than the grid gets a scale of its own, so that it slows nothing else down.
+pub fn Grid.measure(self, length: F64) -> Length {
+  proved require length.is_finite()
+
+  (digits, exponent) = decimal_of(length)
+  Length {
+    units: Integer.from_int(10).pow(max(0, @places + exponent)).mul_int(digits),
+    scale: Integer.from_int(10).pow(max(0, -(@places + exponent))),
+  }
+}
+
 fn scaled(point: Point, places: Places) -> Vector {
   proved require fits(point, places)
 

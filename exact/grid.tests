@@ -17,3 +17,10 @@ test "no coordinate is rounded" (x: F64, y: F64) {
   expect grid.place(point).x.divide_to_float(grid.units_in_one) == x
   expect grid.place(point).y.divide_to_float(grid.units_in_one) == y
 }
+
+test "no length is rounded, and none makes the grid finer" (length: F64) {
+  if not length.is_finite() { return }
+  grid = Grid(Point(0.25, 0.0), [])
+  Length { units, scale } = grid.measure(length)
+  expect units.divide_to_float(scale.mul_int(100)) == length
+}

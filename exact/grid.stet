@@ -54,7 +54,7 @@ pub fn Grid.place(self, point: Point) -> Vector {
 }
 
 // A length of units / scale, in a Grid's units.
-pub data Length { units: Integer, scale: Integer }
+pub data Length { units: Integer, scale: Integer } where scale.sign() > 0
 
 // A length that's finer than the grid gets a scale of its own, so that it slows nothing else down.
 pub fn Grid.measure(self, length: F64) -> Length {

@@ -2,7 +2,7 @@
 // Every radius here is squared, which keeps it an integer.
 
 import big { Integer }
-import ../exact/grid { Vector }
+import ../exact/grid { Length, Vector }
 import ../exact/rotation { Rotation }
 import ./polygon { Vertex }
 import ./reach { Reach, Runs }
@@ -153,7 +153,23 @@ pub fn Outline.spots_met_by(self, other: Outline) -> List<(Size, Spot)> {
   found
 }
 
+// Returns each edge that other's corners may come within the gap of, with those corners.
+pub fn Outline.edges_near(self, other: Outline, gap: Length) -> List<(Size, [Size])> {
+  claim every near in result {
+    near.0 < @edges.size and every corner in near.1 { corner < other.edges.size }
+  }
+
+  var found = List<(Size, [Size])>()
+  for index in @runs.edges_where(run => not other.corners_in(run.widened(gap)).is_empty()) {
+    corners = other.corners_in(@reaches[index].widened(gap))
+    if not corners.is_empty() { found.push((index, corners)) }
+  }
+
+  found
+}
+
 fn Outline.corners_in(self, reach: Reach) -> [Size] {
+  from self
   claim every corner in result {
     corner < @edges.size and @edges[corner].start_radius.value() >= reach.near.value()
   }

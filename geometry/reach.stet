@@ -1,10 +1,34 @@
 // Finds the few edges of a large outline that some circles meet, without trying them all.
 
 import big { Integer }
+import ../exact/grid { Length }
 
 // The least and the greatest integer radius whose circle meets an edge, or a run of edges. A run is
 // unbroken, so every circle in between meets it too.
 pub data Reach { near: Integer, far: Integer }
+
+// Returns a reach that has every radius whose circle comes within the gap, and hardly any others.
+// Radii are squared, so its ends are (sqrt(near) - gap)² and (sqrt(far) + gap)².
+pub fn Reach.widened(self, gap: Length) -> Reach {
+  (scale, gap_squared) = (gap.scale.mul(gap.scale), gap.units.mul(gap.units))
+
+  // An edge's least radius may have been rounded up.
+  (near, far) = (@near.sub_int(1).mul(scale), @far.mul(scale))
+  nearest = if near.compare(gap_squared) > 0 {
+    near.add(gap_squared).sub(twice_root(near.mul(gap_squared)))
+  } else {
+    Integer.from_int(0)
+  }
+
+  farthest = far.add(gap_squared).add(twice_root(far.mul(gap_squared)))
+  Reach {
+    near: nearest.div_rounded(scale, :ceiling) else never,
+    far: farthest.div_rounded(scale, :floor) else never,
+  }
+}
+
+// This is rounded down.
+fn twice_root(square: Integer) -> Integer { square.magnitude.shl(2).sqrt().to_integer() }
 
 // The reaches of runs of 2 edges, then of 4, and so on, until two runs cover the outline.
 pub type Runs { pub readonly edge_count: Size, levels: List<List<Reach>> }

@@ -24,3 +24,14 @@ test "every edge that a circle meets is found, with at most one neighbor" {
     expect runs.edges_where(run => run.has(Integer.from_int(circle))) == expected
   }
 }
+
+test "a widened reach has every radius that comes within the gap, and hardly any others" {
+  (near, length, tenths) = (each(0..40), each(0, 7), each(1, 5, 10, 25, 70))
+  reach = Reach { near: Integer.from_int(near), far: Integer.from_int(near + length) }
+  wide = reach.widened(Length { units: Integer.from_int(tenths), scale: Integer.from_int(10) })
+  for radius in 0..250 {
+    (from_pivot, least) = (F64(radius).sqrt(), F64(max(near - 1, 0)).sqrt())
+    distance = max(least - from_pivot, from_pivot - F64(near + length).sqrt())
+    expect wide.has(Integer.from_int(radius)) == (distance < F64(tenths) / 10.0 + 1e-12)
+  }
+}

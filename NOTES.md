@@ -22,7 +22,7 @@ None.
 - A polygon with no area is refused, since nothing could overlap it.
 - A touch at the pivot isn't listed. So a door that's hinged on a wall and closes flat names only its far corner.
 - With a gap, each corner and opposing edge are judged by their own distance. A corner on the pivot is never listed, since its distance can't change, but an edge that runs from the pivot may be.
-- A gap of -0 is 0. An obstacle with both a bad polygon and a bad gap is refused for its polygon.
+- A gap of -0 is 0. A scene with both a bad polygon and a bad gap is refused for the polygon.
 - A contact's point on the shape has an infinite coordinate if the gap puts it beyond the largest float.
 - A graze that happens at the very angle of a stop isn't one of that stop's contacts.
 - A point that's repeated in a row, as in a closed ring, is one corner with the lowest of its numbers. Other corners and edges keep theirs.

@@ -5,22 +5,30 @@ import ./exact/grid { Point }
 
 pub type Body = shape | obstacle
 
-// A corner of one body, on an edge of the other. Corners are numbered from 0 as they were given,
-// and edge i runs from corner i to the next. `obstacle` is a place in the caller's list.
+// A corner of one body, on an edge of the other or exactly the obstacle's gap from it. Corners are
+// numbered from 0 as they were given, and edge i runs from corner i to the next. `obstacle` is a
+// place in the caller's list.
 pub data Contact {
   obstacle: Size,
   label: Text,
   corner_of: Body,
   corner: Size,
   edge: Size,
+  // This is on the obstacle.
   point: Point,
+  // If the obstacle has a gap, this is its other end, on the shape.
+  across_gap: Point? = none,
 }
+
+// The shape's nearest point to `point`, as it stands at the stop. With no gap the two are the same.
+pub fn Contact.shape_point(self) -> Point { @across_gap else @point }
 
 pub Contact is Shown {
   fn text(self) -> Text {
+    at = if @across_gap is none { "on" } else { "near" }
     match @corner_of {
-      :shape => "corner {@corner} of the shape on edge {@edge} of {@label}"
-      :obstacle => "corner {@corner} of {@label} on edge {@edge} of the shape"
+      :shape => "corner {@corner} of the shape {at} edge {@edge} of {@label}"
+      :obstacle => "corner {@corner} of {@label} {at} edge {@edge} of the shape"
     }
   }
 }

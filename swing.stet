@@ -3,6 +3,7 @@
 //
 // Angles are in radians. The shape as it's given is at angle 0, and a positive angle turns it
 // counterclockwise, from the x axis toward the y axis. Touching is allowed, and overlap isn't.
+// Being nearer to an obstacle than its gap counts as overlap, and being exactly that far doesn't.
 
 pub module
 
@@ -35,7 +36,9 @@ pub type Body = free.Body
 pub type Turn = free.Turn
 pub type Direction = meeting.Direction
 
-pub data Obstacle { label: Text, corners: List<Point> }
+// The shape has to stay at least `gap` away. Like a coordinate, it means the decimal that it prints
+// as.
+pub data Obstacle { label: Text, corners: List<Point>, gap: F64 = 0.0 }
 
 // Labels may be shared, so `obstacle` is a place in the caller's list, as it is in a contact.
 pub data ObstacleName { obstacle: Size, label: Text }
@@ -44,7 +47,7 @@ pub ObstacleName is Shown {
   fn text(self) -> Text { "obstacle {@obstacle} (\"{@label}\")" }
 }
 
-pub type Invalid = pivot_not_finite | shape(Flaw) | obstacle(ObstacleName, Flaw)
+pub type Invalid = pivot_not_finite | shape(Flaw) | obstacle(ObstacleName, Flaw) | gap(ObstacleName)
 
 pub Invalid is Shown {
   fn text(self) -> Text {
@@ -52,6 +55,7 @@ pub Invalid is Shown {
       :pivot_not_finite => "the pivot isn't finite"
       :shape(flaw) => "the shape isn't a simple polygon: {flaw}"
       :obstacle(name, flaw) => "{name} isn't a simple polygon: {flaw}"
+      :gap(name) => "{name} has a gap that's negative or isn't finite"
     }
   }
 }
@@ -61,7 +65,7 @@ pub type Refused = starts_in_overlap | angle_not_finite
 pub Refused is Shown {
   fn text(self) -> Text {
     match self {
-      :starts_in_overlap => "the shape overlaps an obstacle before it turns"
+      :starts_in_overlap => "the shape overlaps an obstacle or is too close to one before it turns"
       :angle_not_finite => "an angle isn't finite"
     }
   }
@@ -75,13 +79,15 @@ pub type Swing {
   pub readonly free: Free,
   // The obstacles that overlap the shape at angle 0, in the order they were given.
   pub readonly overlapping: List<ObstacleName>,
+  // Those that it's too close to there without overlapping, in the same order.
+  pub readonly too_close: List<ObstacleName>,
 }
   // The ranges are in rising order, and no angle is listed twice, even a whole turn apart.
   claim if @free is :ranges(listed) { free.are_apart(listed) and free.are_within_a_turn(listed) }
   // Each ends from 0 to just before a full turn.
   claim if @free is :ranges(listed) { free.end_in_first_turn(listed) }
-  // Angle 0 is free, and is in the first range, just if no obstacle is said to overlap there.
-  claim @overlapping.is_empty() == match @free {
+  // Angle 0 is free, and is in the first range, just if neither list names an obstacle.
+  claim (@overlapping.is_empty() and @too_close.is_empty()) == match @free {
     :everywhere => true
     :ranges(listed) => free.has_zero(listed)
   }
@@ -107,24 +113,34 @@ fn Swing.from_marks(scene: Scene, marks: [Mark]) -> Swing {
     }
   }
 
-  claim result.overlapping.is_empty() != overlaps.is_overlapped(scene, marks, 0)
+  claim (result.overlapping.is_empty() and result.too_close.is_empty())
+    != overlaps.is_overlapped(scene, marks, 0)
 
   found = overlaps.find(scene, marks)
   blocked = found.map(overlap => overlap.span)
   prove are_overlaps(blocked, scene, marks)
   between = arcs.between(blocked, marks.size)
-  at_start =
-    Set.of(found.filter(overlap => overlap.span.has(0)).map(overlap => overlap.cause.obstacle))
+  at_start = found.filter(overlap => overlap.span.has(0)).map(overlap => overlap.cause)
+  overlapped =
+    Set.of(at_start.filter(cause => overlaps.is_real(cause.reason)).map(cause => cause.obstacle))
+  only_near = Set.of(at_start.map(cause => cause.obstacle)).difference(overlapped)
   Swing {
     free: if between is some(listed) {
       :ranges(seam.opened(ranges.from_arcs(scene, marks, listed)))
     } else {
       :everywhere
     },
-    overlapping: at_start.keys()
-      .sorted()
-      .map(obstacle => ObstacleName { obstacle, label: scene.labels[obstacle] }),
+    overlapping: names_of(overlapped, scene),
+    too_close: names_of(only_near, scene),
   }
+}
+
+fn names_of(obstacles: Set<Size>, scene: Scene) -> List<ObstacleName> {
+  proved require every obstacle in obstacles { obstacle < scene.labels.size }
+
+  obstacles.keys()
+    .sorted()
+    .map(obstacle => ObstacleName { obstacle, label: scene.labels[obstacle] })
 }
 
 // Returns what first stops a turn from the angle `start`, or none if the shape can spin forever.
@@ -265,6 +281,11 @@ fn checked_scene(shape: [Point], pivot: Point, obstacles: [Obstacle]) -> Scene f
       }
     }),
     labels: obstacles.map(obstacle => obstacle.label),
+    gaps: List.filled_by(obstacles.size, i => {
+      Obstacle { label, gap, .. } = obstacles[i]
+      if not gap.is_finite() or gap < 0.0 { fail Invalid.gap(ObstacleName { obstacle: i, label }) }
+      units.measure(gap)
+    }),
     grid: units,
   }
 }

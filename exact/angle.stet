@@ -1,10 +1,16 @@
 // An exact angle of either kind. A touch's has one root in it, and is much the quicker to work
 // with. Where a corner is a gap away from an edge, the roots may be nested.
 
+import big { Integer }
+import ./grid { Vector }
 import ./position { Position }
 import ./rotation { Radians, Rotation, radians_of }
 
 pub type Angle = simple(Rotation) | nested(Position)
+
+pub fn Angle.zero() -> Angle {
+  :nested(Position.at(Vector { x: Integer.from_int(1), y: Integer.from_int(0) }))
+}
 
 pub fn Angle.inverse(self) -> Angle {
   match self {

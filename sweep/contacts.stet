@@ -3,33 +3,38 @@
 import ../exact/grid { Point }
 import ../exact/surd { Surd }
 import ../free { Body, Contact }
-import ../geometry/meeting { Direction, Wedge }
-import ../geometry/outline { Spot }
+import ../geometry/approach { Approach }
+import ../geometry/meeting { Direction }
+import ../geometry/outline { Location }
 import ./events { Event, Mark, Scene }
 
 // The shape has to be free at the mark.
 pub fn blocking(scene: Scene, mark: Mark, direction: Direction) -> List<Contact> {
   proved require scene.has_all(mark)
 
-  // Every touch that blocks the turn is named in every way that it can be, and no other is.
+  // Every event that blocks the turn is named in every way that it can be, and no other is.
   claim every event in mark {
-    not event.meeting.blocks(direction) or is_named(event, result, scene)
+    not blocks(event, direction) or is_named(event, result, scene)
   }
 
   claim every contact in result {
-    any event in mark {
-      event.meeting.blocks(direction) and names(contact, event, scene)
-    }
+    any event in mark { blocks(event, direction) and names(contact, event, scene) }
   }
 
   var contacts = List<Contact>()
   for i, event in mark {
     invariant every done in mark[..i] {
-      not done.meeting.blocks(direction) or is_named(done, contacts, scene)
+      not blocks(done, direction) or is_named(done, contacts, scene)
     }
 
-    if event.meeting.blocks(direction) {
-      contacts += named(scene, event, :shape) + named(scene, event, :obstacle)
+    match event.kind {
+      :touch(_, met) => if met.blocks(direction) {
+        contacts += named(scene, event, :shape) + named(scene, event, :obstacle)
+      }
+      :approach(near) => if near.blocks(direction) {
+        contacts.push(named_approach(scene, event.obstacle, near))
+      }
+      :always_near => {}
     }
   }
 
@@ -38,17 +43,18 @@ pub fn blocking(scene: Scene, mark: Mark, direction: Direction) -> List<Contact>
   )
 }
 
-// Returns the event's contacts whose corner is the given body's.
+// Returns a touch's contacts whose corner is the given body's.
 fn named(scene: Scene, event: Event, corner_of: Body) -> List<Contact> {
-  proved require scene.has(event)
+  proved require scene.has(event) and event.kind is :touch(_, _)
 
   claim every contact in result { names(contact, event, scene) }
   claim is_corner_named(event, corner_of, result, scene)
 
+  :touch(at, met) = event.kind else never
   pair = scene.pair(event.obstacle)
   (own, spot, other, wedge) = match corner_of {
-    :shape => (pair.shape, event.touch.shape, pair.obstacle, event.meeting.obstacle)
-    :obstacle => (pair.obstacle, event.touch.obstacle, pair.shape, event.meeting.shape)
+    :shape => (pair.shape, at.shape, pair.obstacle, met.obstacle)
+    :obstacle => (pair.obstacle, at.obstacle, pair.shape, met.shape)
   }
 
   :corner(corner) = spot else return []
@@ -58,17 +64,31 @@ fn named(scene: Scene, event: Event, corner_of: Body) -> List<Contact> {
     corner_of,
     corner: own.edges[corner].start.corner,
     edge: other.edges[wedge.first.edge].start.edge,
-    point: point_of(scene, event),
+    point: point_of(scene, pair.location(at)),
   }
 
   if wedge.first.edge == wedge.last.edge { return [first] }
   [first, Contact { ..first, edge: other.edges[wedge.last.edge].start.edge }]
 }
 
-fn point_of(scene: Scene, event: Event) -> Point {
-  proved require scene.has(event)
+fn named_approach(scene: Scene, obstacle: Size, near: Approach) -> Contact {
+  proved require obstacle < scene.obstacles.size and scene.spacing(obstacle).has(near)
 
-  at = scene.pair(event.obstacle).location(event.touch)
+  spacing = scene.spacing(obstacle)
+  (own, other) = spacing.outlines(near.corner_of)
+  (on_obstacle, on_shape) = spacing.ends(near)
+  Contact {
+    obstacle,
+    label: scene.labels[obstacle],
+    corner_of: near.corner_of,
+    corner: own.edges[near.corner].start.corner,
+    edge: other.edges[near.edge].start.edge,
+    point: on_obstacle.point(scene.grid),
+    across_gap: on_shape.point(scene.grid),
+  }
+}
+
+fn point_of(scene: Scene, at: Location) -> Point {
   pivot = scene.grid.pivot
   x = Surd {
     whole: at.whole.x.add(pivot.x.mul(at.divisor)),
@@ -88,10 +108,18 @@ fn point_of(scene: Scene, event: Event) -> Point {
 
 // The claims' own terms.
 
-// The contact has a corner that's at the touch, and an edge of the other body that runs from there.
+spec fn blocks(event: Event, direction: Direction) -> Bool {
+  match event.kind {
+    :touch(_, met) => met.blocks(direction)
+    :approach(near) => near.blocks(direction)
+    :always_near => false
+  }
+}
+
+// The contact has a corner that's at the event, and an edge of the other body that it's on or near.
 spec fn names(contact: Contact, event: Event, scene: Scene) -> Bool {
-  Wedge { first, last } = opposing(event, contact.corner_of)
-  is_on_edge(contact, event, first.edge, scene) or is_on_edge(contact, event, last.edge, scene)
+  (_, first, last) = parts(event, contact.corner_of) else return false
+  is_on_edge(contact, event, first, scene) or is_on_edge(contact, event, last, scene)
 }
 
 spec fn is_named(event: Event, contacts: [Contact], scene: Scene) -> Bool {
@@ -99,16 +127,15 @@ spec fn is_named(event: Event, contacts: [Contact], scene: Scene) -> Bool {
     and is_corner_named(event, :obstacle, contacts, scene)
 }
 
-// If the body has a corner at the touch, it's listed with each of the other's edges there.
+// If the body has a corner at the event, it's listed with each of the other's edges there.
 spec fn is_corner_named(event: Event, body: Body, contacts: [Contact], scene: Scene) -> Bool {
-  Wedge { first, last } = opposing(event, body)
-  spot_of(event, body) is :edge(_, _)
-    or ((any one in contacts {
-      one.corner_of == body and is_on_edge(one, event, first.edge, scene)
+  (_, first, last) = parts(event, body) else return true
+  (any one in contacts {
+    one.corner_of == body and is_on_edge(one, event, first, scene)
+  })
+    and (any one in contacts {
+      one.corner_of == body and is_on_edge(one, event, last, scene)
     })
-      and (any one in contacts {
-        one.corner_of == body and is_on_edge(one, event, last.edge, scene)
-      }))
 }
 
 spec fn is_on_edge(contact: Contact, event: Event, edge: Size, scene: Scene) -> Bool {
@@ -122,17 +149,32 @@ spec fn is_on_edge(contact: Contact, event: Event, edge: Size, scene: Scene) -> 
 
   contact.obstacle == event.obstacle
     and contact.label == scene.labels[event.obstacle]
-    and spot_of(event, contact.corner_of) is :corner(corner)
+    and parts(event, contact.corner_of) is some((corner, _, _))
     and corner < own.edges.size
     and edge < other.edges.size
     and contact.corner == own.edges[corner].start.corner
     and contact.edge == other.edges[edge].start.edge
+    and (contact.across_gap is none) == (event.kind is :touch(_, _))
 }
 
-spec fn spot_of(event: Event, body: Body) -> Spot {
-  if body is :shape { event.touch.shape } else { event.touch.obstacle }
-}
+// The body's corner at an event, if it has one, and the other's two edges, which may be the same.
+spec fn parts(event: Event, body: Body) -> (Size, Size, Size)? {
+  match event.kind {
+    :touch(at, met) => {
+      (spot, wedge) = if body is :shape {
+        (at.shape, met.obstacle)
+      } else {
+        (at.obstacle, met.shape)
+      }
 
-spec fn opposing(event: Event, body: Body) -> Wedge {
-  if body is :shape { event.meeting.obstacle } else { event.meeting.shape }
+      :corner(corner) = spot else return none
+      (corner, wedge.first.edge, wedge.last.edge)
+    }
+    :approach(near) => if near.corner_of == body {
+      (near.corner, near.edge, near.edge)
+    } else {
+      none
+    }
+    :always_near => none
+  }
 }

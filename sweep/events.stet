@@ -1,7 +1,9 @@
-// Every touch in a full turn, in order of angle.
+// Every touch and every approach in a full turn, in order of angle.
 
-import ../exact/grid { Grid }
-import ../exact/rotation { Radians, Rotation }
+import ../exact/angle { Angle }
+import ../exact/grid { Grid, Length }
+import ../exact/rotation { Radians }
+import ../geometry/approach { Approach, Spacing }
 import ../geometry/meeting { Meeting }
 import ../geometry/outline { Outline }
 import ../geometry/touch { Pair, Touch, is_on }
@@ -10,10 +12,19 @@ import ../geometry/touch { Pair, Touch, is_on }
 // their floats, and closer ones exactly.
 const too_close_for_floats = 1e-12
 
-pub data Scene { shape: Outline, obstacles: List<Outline>, labels: List<Text>, grid: Grid }
-  where labels.size == obstacles.size
+pub data Scene {
+  shape: Outline,
+  obstacles: List<Outline>,
+  labels: List<Text>,
+  gaps: List<Length>,
+  grid: Grid,
+} where labels.size == obstacles.size and gaps.size == obstacles.size
 
-pub data Event { obstacle: Size, touch: Touch, meeting: Meeting, radians: Radians }
+// An obstacle that has a corner and an edge too close at every angle has no approaches. In their
+// place it has one event, at angle 0.
+pub type Kind = touch(Touch, Meeting) | approach(Approach) | always_near
+
+pub data Event { obstacle: Size, kind: Kind, radians: Radians }
 
 // All the events at one exact angle.
 pub type Mark = List<Event>
@@ -24,10 +35,20 @@ pub fn Scene.pair(self, obstacle: Size) -> Pair {
   Pair { shape: @shape, obstacle: @obstacles[obstacle] }
 }
 
-pub fn Scene.rotation(self, event: Event) -> Rotation {
+pub fn Scene.spacing(self, obstacle: Size) -> Spacing {
+  require obstacle < @obstacles.size
+
+  Spacing { shape: @shape, obstacle: @obstacles[obstacle], gap: @gaps[obstacle] }
+}
+
+pub fn Scene.rotation(self, event: Event) -> Angle {
   proved require @has(event)
 
-  @pair(event.obstacle).rotation(event.touch)
+  match event.kind {
+    :touch(at, _) => :simple(@pair(event.obstacle).rotation(at))
+    :approach(near) => @spacing(event.obstacle).rotation(near)
+    :always_near => Angle.zero()
+  }
 }
 
 // Returns the marks in counterclockwise order. The first is at angle 0, and only it may be empty.
@@ -42,7 +63,7 @@ fn Scene.in_order(self, take events: List<Event>) -> List<Mark> {
 
   claim @has_marks(result)
 
-  // No touch is lost, however close it is to another.
+  // No event is lost, however close it is to another.
   claim every event in old events { is_marked(event, result) }
 
   events.sort_by(event => event.radians)
@@ -73,11 +94,25 @@ fn Scene.events(self) -> List<Event> {
     for touch in pair.touches() {
       rotation = pair.rotation(touch)
       meeting = pair.meeting(touch, rotation)
-      events.push(Event { obstacle, touch, meeting, radians: rotation.radians() })
+      events.push(Event { obstacle, kind: :touch(touch, meeting), radians: rotation.radians() })
     }
+
+    if not @gaps[obstacle].units.is_zero() { events.append(@gap_events(obstacle)) }
   }
 
   events
+}
+
+fn Scene.gap_events(self, obstacle: Size) -> List<Event> {
+  proved require obstacle < @obstacles.size
+
+  claim @has_all(result)
+
+  spacing = @spacing(obstacle)
+  found = spacing.approaches() else return [Event { obstacle, kind: :always_near, radians: 0.0 }]
+  found.map(near => {
+    Event { obstacle, kind: :approach(near), radians: spacing.rotation(near).radians() }
+  })
 }
 
 fn Scene.add_in_exact_order(self, events: [Event], edit marks: List<Mark>) {
@@ -104,10 +139,13 @@ fn Scene.add_in_exact_order(self, events: [Event], edit marks: List<Mark>) {
 
 // Every obstacle, corner and edge that the event names is in the scene.
 pub spec fn Scene.has(self, event: Event) -> Bool {
-  event.obstacle < @obstacles.size
-    and @pair(event.obstacle).has(event.touch)
-    and is_on(event.meeting.shape, @shape)
-    and is_on(event.meeting.obstacle, @obstacles[event.obstacle])
+  event.obstacle < @obstacles.size and match event.kind {
+    :touch(at, met) => @pair(event.obstacle).has(at)
+      and is_on(met.shape, @shape)
+      and is_on(met.obstacle, @obstacles[event.obstacle])
+    :approach(near) => @spacing(event.obstacle).has(near)
+    :always_near => true
+  }
 }
 
 pub spec fn Scene.has_all(self, events: [Event]) -> Bool {

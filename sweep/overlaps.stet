@@ -1,21 +1,33 @@
-// Goes once around the marks, and finds where each obstacle overlaps the shape.
+// Goes once around the marks, and finds where each obstacle overlaps the shape. From here on,
+// being too close counts as an overlap.
 //
 // Nothing changes between one mark and the next, so a full turn is a row of positions: 2 * i is
 // mark i, and 2 * i + 1 is all the angles between it and the next mark.
 //
 // Two polygons overlap if two of their edges cross. If none do, and the outlines touch, they
 // overlap just if the wedges at some touch do. That overlap lasts until the two next touch.
+//
+// A corner is too close to an edge from one of their approaches to the next.
 
 part proofs/overlaps
 
-import ../geometry/meeting { Ray, Wedge, will_cross }
+import ../free { Body }
+import ../geometry/approach { Approach }
+import ../geometry/meeting { Meeting, Ray, Wedge, will_cross }
 import ./events { Event, Mark, Scene }
 import ./spans { Span }
 
-// A crossing has the shape's edge, and then the obstacle's.
-pub type Reason = crossing(Size, Size) | wedges | nesting
+// A crossing has the shape's edge, and then the obstacle's. `near` has one body's corner, and then
+// the other's edge.
+pub type Reason = crossing(Size, Size) | wedges | nesting | near(Body, Size, Size) | always_near
 pub data Cause { obstacle: Size, reason: Reason }
 pub data Overlap { cause: Cause, span: Span }
+
+// Whether the polygons really overlap, and aren't only too close.
+pub table is_real(reason: Reason) -> Bool {
+  :crossing(_, _) or :wedges or :nesting => true
+  :near(_, _, _) or :always_near         => false
+}
 
 // `open` has the position where each overlap that hasn't ended yet began.
 type Tracker { open: Map<Cause, Size> = Map(), ended: List<Overlap> = [] }
@@ -123,14 +135,21 @@ fn Tracker.pass(edit self, mark: Mark, at: Size, full_turn: ProofOnly<Int>) {
   @begin(begun_by(mark), at)
 }
 
-// Edges that touch don't cross, so an event ends every overlap that it has a part in.
+// Edges that touch don't cross, and what's exactly the gap away isn't too close. So an event ends
+// every overlap that it has a part in.
 fn ended_by(mark: Mark) -> List<Cause> {
   claim every cause: Cause { result.has(cause) == mark_ends(mark, cause) }
 
   var causes = List<Cause>()
   for event in mark {
-    causes.push(Cause { obstacle: event.obstacle, reason: :wedges })
-    for (moving, fixed) in ray_pairs(event) { causes.push(crossing(event, moving, fixed)) }
+    match event.kind {
+      :touch(_, met) => {
+        causes.push(Cause { obstacle: event.obstacle, reason: :wedges })
+        for (moving, fixed) in ray_pairs(met) { causes.push(crossing(event, moving, fixed)) }
+      }
+      :approach(near) => causes.push(nearness(event, near))
+      :always_near => {}
+    }
   }
 
   causes
@@ -154,12 +173,18 @@ fn begun_by(mark: Mark) -> List<Cause> {
   for i, event in mark {
     invariant every cause: Cause { causes.has(cause) == mark_begins(mark[..i], cause) }
 
-    if event.meeting.overlaps() {
-      causes.push(Cause { obstacle: event.obstacle, reason: :wedges })
-    }
+    match event.kind {
+      :touch(_, met) => {
+        if met.overlaps() {
+          causes.push(Cause { obstacle: event.obstacle, reason: :wedges })
+        }
 
-    for (moving, fixed) in ray_pairs(event) {
-      if will_cross(moving, fixed) { causes.push(crossing(event, moving, fixed)) }
+        for (moving, fixed) in ray_pairs(met) {
+          if will_cross(moving, fixed) { causes.push(crossing(event, moving, fixed)) }
+        }
+      }
+      :approach(near) => if near.blocks(:counterclockwise) { causes.push(nearness(event, near)) }
+      :always_near => causes.push(Cause { obstacle: event.obstacle, reason: :always_near })
     }
   }
 
@@ -179,7 +204,7 @@ fn Tracker.begin(edit self, causes: [Cause], at: Size) {
   }
 
   for cause in causes {
-    @open[cause] = if cause.reason is :wedges { at } else { at + 1 }
+    @open[cause] = if cause.reason is :wedges | :always_near { at } else { at + 1 }
   }
 }
 
@@ -187,8 +212,12 @@ fn crossing(event: Event, moving: Ray, fixed: Ray) -> Cause {
   Cause { obstacle: event.obstacle, reason: :crossing(moving.edge, fixed.edge) }
 }
 
-fn ray_pairs(event: Event) -> [(Ray, Ray); 4] {
-  (moving, fixed) = (event.meeting.shape, event.meeting.obstacle)
+fn nearness(event: Event, near: Approach) -> Cause {
+  Cause { obstacle: event.obstacle, reason: :near(near.corner_of, near.corner, near.edge) }
+}
+
+fn ray_pairs(met: Meeting) -> [(Ray, Ray); 4] {
+  (moving, fixed) = (met.shape, met.obstacle)
   [
     (moving.first, fixed.first),
     (moving.first, fixed.last),
@@ -206,12 +235,14 @@ fn always_overlapping(scene: Scene, marks: [Mark]) -> List<Size> {
 
   var is_touched = List.filled(scene.obstacles.size, false)
   for mark in marks {
-    for event in mark { is_touched[event.obstacle] = true }
+    for event in mark {
+      if event.kind is :touch(_, _) { is_touched[event.obstacle] = true }
+    }
   }
 
   prove every obstacle, flag in is_touched {
     flag == any mark in marks {
-      any event in mark { event.obstacle == obstacle }
+      any event in mark { event.obstacle == obstacle and event.kind is :touch(_, _) }
     }
   }
 
@@ -233,7 +264,7 @@ pub spec fn is_overlapped(scene: Scene, marks: [Mark], position: Int) -> Bool {
 spec fn is_always_nested(scene: Scene, marks: [Mark], obstacle: Int) -> Bool {
   0 <= obstacle < scene.obstacles.size
     and (every mark in marks {
-      every event in mark { event.obstacle != obstacle }
+      every event in mark { event.obstacle != obstacle or event.kind is not :touch(_, _) }
     })
     and scene.shape.nests_with(scene.obstacles[obstacle])
 }
@@ -253,9 +284,10 @@ spec fn holds(marks: [Mark], cause: Cause, position: Int, before_zero: Bool) -> 
   holds(marks, cause, position - 1, before_zero)
 }
 
-// Wedges overlap at their mark, but edges only cross after theirs.
+// Wedges overlap at their mark, but edges only cross after theirs, and a corner only gets too
+// close after its approach.
 spec fn delay(cause: Cause) -> Int {
-  if cause.reason is :wedges { 0 } else { 1 }
+  if cause.reason is :wedges | :always_near { 0 } else { 1 }
 }
 
 spec fn mark_begins(mark: [Event], cause: Cause) -> Bool {
@@ -267,13 +299,16 @@ spec fn mark_ends(mark: [Event], cause: Cause) -> Bool {
 }
 
 spec fn begins(event: Event, cause: Cause) -> Bool {
-  (shape, obstacle) = (event.meeting.shape, event.meeting.obstacle)
   event.obstacle == cause.obstacle and match cause.reason {
-    :wedges => event.meeting.overlaps()
-    :crossing(moving, fixed) => (shape.first.edge == moving
-        and will_cross_edge(shape.first, obstacle, fixed))
-      or (shape.last.edge == moving and will_cross_edge(shape.last, obstacle, fixed))
+    :wedges => event.kind is :touch(_, met) and met.overlaps()
+    :crossing(moving, fixed) => event.kind is :touch(_, met)
+      and ((met.shape.first.edge == moving
+          and will_cross_edge(met.shape.first, met.obstacle, fixed))
+        or (met.shape.last.edge == moving and will_cross_edge(met.shape.last, met.obstacle, fixed)))
     :nesting => false
+    :near(_, _, _) =>
+      ends(event, cause) and event.kind is :approach(near) and near.blocks(:counterclockwise)
+    :always_near => event.kind is :always_near
   }
 }
 
@@ -284,10 +319,14 @@ spec fn will_cross_edge(moving: Ray, fixed: Wedge, edge: Int) -> Bool {
 
 spec fn ends(event: Event, cause: Cause) -> Bool {
   event.obstacle == cause.obstacle and match cause.reason {
-    :wedges => true
+    :wedges => event.kind is :touch(_, _)
     :crossing(moving, fixed) =>
-      has_edge(event.meeting.shape, moving) and has_edge(event.meeting.obstacle, fixed)
-    :nesting => false
+      event.kind is :touch(_, met) and has_edge(met.shape, moving) and has_edge(met.obstacle, fixed)
+    :near(body, corner, edge) => event.kind is :approach(near)
+      and near.corner_of == body
+      and near.corner == corner
+      and near.edge == edge
+    :nesting | :always_near => false
   }
 }
 

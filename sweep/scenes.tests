@@ -12,6 +12,7 @@ pub fn scene_of(shape: [Point], obstacles: [List<Point>]) -> Scene {
     shape: Outline(polygon.vertices(shape, grid)),
     obstacles: obstacles.map(points => Outline(polygon.vertices(points, grid))),
     labels: List.filled_by(obstacles.size, i => "{i}"),
+    gaps: obstacles.map(_ => grid.measure(0)),
     grid,
   }
 }

@@ -1,14 +1,15 @@
 // A second slow model, for decimal coordinates and any pivot. It works to 300 places, so it tells a
 // tie from a near miss that no float can show, and it shares no code with the package.
 //
-// It solves for each angle where a corner is on an edge. Then it turns the shape to each of those,
-// and to the angles between them, and looks for two triangles that no line separates.
+// It solves for each angle where a corner is on an edge, or a gap away from one. Then it turns the
+// shape to each of those, and to the angles between them. There it looks for two triangles that no
+// line separates, and measures from every corner to every opposing edge.
 //
 // The coordinates have to be less than about 1e4, with at most about 35 places.
 
 import big { Integer }
 import math { tau }
-import swing { Body, Point }
+import swing { Body, Obstacle, Point }
 import ./model
 
 fn ten_to(exponent: Size) -> Integer { Integer.from_int(10).pow(exponent) }
@@ -71,6 +72,26 @@ fn Dot.is_on_edge(self, polygon: Polygon, edge: Int) -> Bool {
   side(a, b, self) == 0 and rough_sign(@minus(a).dot(@minus(b))) <= 0
 }
 
+fn Dot.nearest_on(self, polygon: Polygon, edge: Int) -> Dot {
+  (a, b) = ends(polygon, edge)
+  (ahead, length) = (@minus(a).dot(b.minus(a)), b.minus(a).dot(b.minus(a)))
+  if ahead.negative { return a }
+  if ahead.compare(length) > 0 { return b }
+  a.plus(b.minus(a).times(Dot { x: ahead, y: Integer.from_int(0) }, length))
+}
+
+// This is -1 if the dot is less than the gap from the edge, 0 if it's just that far, or else 1.
+fn Dot.room(self, polygon: Polygon, edge: Int, gap: Integer) -> Int {
+  across = @minus(@nearest_on(polygon, edge))
+  rough_sign(across.dot(across).sub(gap.mul(gap)))
+}
+
+fn are_too_close(moving: Polygon, fixed: Polygon, gap: Integer) -> Bool {
+  not gap.is_zero() and [(moving, fixed), (fixed, moving)].any(((own, other)) => {
+    own.any(dot => any edge in 0..other.size { dot.room(other, edge, gap) < 0 })
+  })
+}
+
 // An angle is kept as a distance around the diamond |x| + |y| = 1, where each side counts as one.
 const full_turn = one.mul_int(4)
 
@@ -106,19 +127,44 @@ fn rotations_onto(own: Polygon, other: Polygon) -> List<Dot> {
       // The corner is on the edge's line when weights.x * cos + weights.y * sin is the target.
       (a, b) = ends(other, edge)
       weights = Dot { x: b.minus(a).cross(corner), y: b.minus(a).dot(corner) }
-      target = b.cross(a)
-      slack = weights.dot(weights).sub(target.mul(target))
-      if slack.negative { continue }
-
-      root = slack.magnitude.sqrt().to_integer()
-      for y in [root, root.neg()] {
-        rotation = weights.times(Dot { x: target, y }, over(weights.dot(weights), one))
+      for rotation in solved(weights, b.cross(a)) {
         if corner.times(rotation).is_on_edge(other, edge) { rotations.push(rotation) }
       }
     }
   }
 
   rotations
+}
+
+// Returns each rotation that puts a corner of own exactly the gap from an edge of other.
+fn rotations_near(own: Polygon, other: Polygon, gap: Integer) -> List<Dot> {
+  var rotations = List<Dot>()
+  for corner in own.filter(dot => not dot.is_pivot()) {
+    for edge in 0..other.size {
+      // The corner is then that far from the edge's line, or from one of its ends.
+      (a, b) = ends(other, edge)
+      weights = Dot { x: b.minus(a).cross(corner), y: b.minus(a).dot(corner) }
+      shift = gap.mul(b.minus(a).dot(b.minus(a)).magnitude.sqrt().to_integer())
+      var found = solved(weights, b.cross(a).add(shift)) + solved(weights, b.cross(a).sub(shift))
+      for end in [a, b].filter(dot => not dot.is_pivot()) {
+        target = corner.dot(corner).add(end.dot(end)).sub(gap.mul(gap)).shr(1)
+        found += solved(Dot { x: corner.dot(end), y: corner.cross(end) }, target)
+      }
+
+      rotations += found.filter(rotation => corner.times(rotation).room(other, edge, gap) == 0)
+    }
+  }
+
+  rotations
+}
+
+// Returns each rotation for which weights.x * cos + weights.y * sin is the target.
+fn solved(weights: Dot, target: Integer) -> List<Dot> {
+  slack = weights.dot(weights).sub(target.mul(target))
+  sign = rough_sign(over(slack, one.mul(one)))
+  if sign < 0 { return [] }
+  root = slack.magnitude.sqrt().to_integer().mul_int(sign)
+  [root, root.neg()].map(y => weights.times(Dot { x: target, y }, over(weights.dot(weights), one)))
 }
 
 fn triangles(polygon: Polygon) -> List<Polygon> {
@@ -140,9 +186,12 @@ fn any_overlap(moving: [Polygon], fixed: [Polygon]) -> Bool {
   moving.any(a => fixed.any(b => not has_separating_edge(a, b) and not has_separating_edge(b, a)))
 }
 
-fn is_free(moving: [Polygon], fixed: [Polygon], angle: Integer) -> Bool {
+fn Scene.is_free(self, moving: [Polygon], fixed: [Polygon], angle: Integer) -> Bool {
   direction = direction_of(angle)
   not any_overlap(moving.map(triangle => turned(triangle, direction)), fixed)
+    and every i, gap in @gaps {
+      not are_too_close(turned(@shape, direction), @obstacles[i], gap)
+    }
 }
 
 fn Dot.is_in(self, polygon: Polygon) -> Bool {
@@ -167,7 +216,15 @@ fn crosses_near(spot: Dot, moving: Polygon, fixed: Polygon) -> Bool {
   false
 }
 
-pub data Contact { obstacle: Int, corner_of: Body, corner: Int, edge: Int, point: Point }
+pub data Contact {
+  obstacle: Int,
+  corner_of: Body,
+  corner: Int,
+  edge: Int,
+  point: Point,
+  shape_point: Point,
+}
+
 pub data Stop { radians: F64, contacts: List<Contact> }
 
 // The stops are in counterclockwise order, beginning with those of the range around angle 0.
@@ -177,18 +234,22 @@ pub data Answer {
   lows: List<Stop>,
   highs: List<Stop>,
   overlapping: List<Int>,
+  too_close: List<Int>,
   near_ties: Int,
 }
 
 // The polygons are as they're seen from the pivot.
-data Scene { pivot: Dot, shape: Polygon, obstacles: List<Polygon> }
+data Scene { pivot: Dot, shape: Polygon, obstacles: List<Polygon>, gaps: List<Integer> }
 
-// Returns angle 0 and every angle where something touches, once each and in order.
+// Returns angle 0 and every angle where something touches or is a gap away, once each and in order.
 fn Scene.angles(self) -> List<Integer> {
   var angles: List<Integer> = [Integer.from_int(0)]
-  for obstacle in @obstacles {
+  for i, obstacle in @obstacles {
     angles += rotations_onto(@shape, obstacle).map(angle_of)
     angles += rotations_onto(obstacle, @shape).map(back => angle_of(back.mirrored()))
+    if @gaps[i].is_zero() { continue }
+    angles += rotations_near(@shape, obstacle, @gaps[i]).map(angle_of)
+    angles += rotations_near(obstacle, @shape, @gaps[i]).map(back => angle_of(back.mirrored()))
   }
 
   angles.sort_with((a, b) => a.compare(b) < 0)
@@ -206,13 +267,18 @@ fn Scene.stop(self, angle: Integer, onward: Integer) -> Stop {
   beyond = turned(@shape, direction_of(angle.add(onward)))
   var contacts = List<Contact>()
   for obstacle, fixed in @obstacles {
+    if not @gaps[obstacle].is_zero() {
+      contacts += @getting_too_close(obstacle, moving, beyond)
+      continue
+    }
+
     for (corner_of, own, other) in [(Body.shape, moving, fixed), (Body.obstacle, fixed, moving)] {
       for corner, spot in own {
         for edge in 0..other.size {
           if spot.is_pivot() or not spot.is_on_edge(other, edge) { continue }
-          point = Point(to_float(spot.x.add(@pivot.x)), to_float(spot.y.add(@pivot.y)))
+          point = @point(spot)
           if crosses_near(spot, beyond, fixed) or spot.is_in(beyond) {
-            contacts.push(Contact { obstacle, corner_of, corner, edge, point })
+            contacts.push(Contact { obstacle, corner_of, corner, edge, point, shape_point: point })
           }
         }
       }
@@ -222,28 +288,57 @@ fn Scene.stop(self, angle: Integer, onward: Integer) -> Stop {
   Stop { radians: radians_of(angle), contacts }
 }
 
+// Lists each corner and opposing edge that are exactly the gap apart, and are closer beyond that.
+fn Scene.getting_too_close(self, obstacle: Int, moving: Polygon, beyond: Polygon) -> List<Contact> {
+  (fixed, gap) = (@obstacles[obstacle], @gaps[obstacle])
+  var contacts = List<Contact>()
+  for (corner_of, own, other, own_beyond, other_beyond) in [
+    (Body.shape, moving, fixed, beyond, fixed),
+    (Body.obstacle, fixed, moving, fixed, beyond),
+  ] {
+    for corner, dot in own {
+      for edge in 0..other.size {
+        if dot.room(other, edge, gap) == 0
+            and own_beyond[corner].room(other_beyond, edge, gap) < 0 {
+          (at, across) = (@point(dot), @point(dot.nearest_on(other, edge)))
+          (point, shape_point) = if corner_of is :shape { (across, at) } else { (at, across) }
+          contacts.push(Contact { obstacle, corner_of, corner, edge, point, shape_point })
+        }
+      }
+    }
+  }
+
+  contacts
+}
+
+fn Scene.point(self, dot: Dot) -> Point {
+  Point(to_float(dot.x.add(@pivot.x)), to_float(dot.y.add(@pivot.y)))
+}
+
 fn seen_from(pivot: Dot, points: [Point]) -> Polygon {
   points.map(point => Dot.of(point).minus(pivot))
 }
 
-pub fn answer(shape: [Point], pivot_point: Point, obstacles: [List<Point>]) -> Answer {
+pub fn answer(shape: [Point], pivot_point: Point, obstacles: [Obstacle]) -> Answer {
   pivot = Dot.of(pivot_point)
   scene = Scene {
     pivot,
     shape: seen_from(pivot, shape),
-    obstacles: obstacles.map(points => seen_from(pivot, points)),
+    obstacles: obstacles.map(obstacle => seen_from(pivot, obstacle.corners)),
+    gaps: obstacles.map(obstacle => exactly(obstacle.gap)),
   }
 
   (moving, pieces) = (triangles(scene.shape), scene.obstacles.map(triangles))
   fixed = scene.obstacles.flat_map(triangles)
   angles = scene.angles()
   widths = List.filled_by(angles.size, i => (angles.get(i + 1) else full_turn).sub(angles[i]))
-  is_free_after =
-    List.filled_by(angles.size, i => { is_free(moving, fixed, angles[i].add(widths[i].shr(1))) })
+  is_free_after = List.filled_by(angles.size, i => {
+    scene.is_free(moving, fixed, angles[i].add(widths[i].shr(1)))
+  })
 
   var lows = List<Stop>(), highs = List<Stop>()
   for i, angle in angles {
-    if not is_free(moving, fixed, angle) { continue }
+    if not scene.is_free(moving, fixed, angle) { continue }
     if not is_free_after[(i - 1).floor_mod(angles.size)] {
       lows.push(scene.stop(angle, step.neg()))
     }
@@ -255,11 +350,16 @@ pub fn answer(shape: [Point], pivot_point: Point, obstacles: [List<Point>]) -> A
     lows.insert(0, Stop { ..last, radians: last.radians - tau })
   }
 
+  indexes = List.filled_by(pieces.size, i => i)
+  overlapping = indexes.filter(i => any_overlap(moving, pieces[i]))
   Answer {
     is_ever_free: not highs.is_empty() or is_free_after.has(true),
     lows,
     highs,
-    overlapping: List.filled_by(pieces.size, i => i).filter(i => any_overlap(moving, pieces[i])),
+    overlapping,
+    too_close: indexes.filter(i => {
+      not overlapping.has(i) and are_too_close(scene.shape, scene.obstacles[i], scene.gaps[i])
+    }),
     near_ties: widths.count(width => to_float(width) < 1e-14),
   }
 }

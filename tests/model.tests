@@ -122,6 +122,25 @@ pub fn Spot.is_on_edge(self, polygon: [Spot], edge: Int) -> Bool {
   height(a, b, self).abs() < 1e-12 and (@x - a.x) * (@x - b.x) + (@y - a.y) * (@y - b.y) < 1e-12
 }
 
+// Returns the shortest distance from a corner to an opposing edge.
+pub fn distance(shape: Polygon, obstacle: Polygon, radians: F64) -> F64 {
+  (moving, fixed) = (turned(shape, radians), turned(obstacle, 0.0))
+  var least = F64.infinity()
+  for (own, other) in [(moving, fixed), (fixed, moving)] {
+    for edge, a in other {
+      along = other[(edge + 1) % other.size] - a
+      for spot in own {
+        ahead = (spot.x - a.x) * along.x + (spot.y - a.y) * along.y
+        across =
+          spot - a - along * (ahead / (along.x * along.x + along.y * along.y)).clamp(0.0, 1.0)
+        least = min(least, across.x.hypot(across.y))
+      }
+    }
+  }
+
+  least
+}
+
 // Whether some of the overlap is in a small triangle around the spot.
 pub fn overlaps_near(spot: Spot, shape: Polygon, obstacle: Polygon, angle: Angle) -> Bool {
   window = [(-2e-3, -1e-3), (2e-3, -1e-3), (0.0, 2e-3)].map(((x, y)) => spot + Spot { x, y })

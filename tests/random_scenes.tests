@@ -3,7 +3,7 @@
 import random { Rng }
 import ./model { Angle, Dot, Polygon }
 
-pub data Scene { shape: Polygon, obstacles: List<Polygon> }
+pub data Scene { shape: Polygon, obstacles: List<Polygon>, room: Angle }
 
 pub fn random_dots(edit rng: Rng) -> Polygon {
   (x, y, size) = (rng.between(-4, 4), rng.between(-4, 4), rng.between(1, 4))
@@ -30,5 +30,18 @@ pub fn random_scene(edit rng: Rng) -> Scene {
   Scene {
     shape,
     obstacles: obstacles.filter(other => not (has_room and model.overlaps(shape, other, room))),
+    room,
+  }
+}
+
+// Returns a gap in tenths. Most leave the scene its room, and often with nothing to spare.
+pub fn random_gap(edit rng: Rng, scene: Scene, obstacle: Polygon) -> Int {
+  distance = model.distance(scene.shape, obstacle, scene.room.radians())
+  widest = (10.0 * distance + 1e-9).floor().to_int() else panic("the scene is small")
+  match rng.below(10) {
+    0 => 0
+    1 => 5 * rng.between(1, 4)
+    2 | 3 | 4 => widest - widest % 10
+    else => widest
   }
 }

@@ -4,7 +4,7 @@ import math { tau }
 import random { Rng }
 import swing { Obstacle, Point, Stop, Swing }
 import ./fine_model
-import ./helpers { labeled, named }
+import ./helpers { labeled, named, with_gaps }
 import ./model { Dot }
 import ./random_scenes { random_gap, random_scene }
 
@@ -39,11 +39,8 @@ fn check_with_gaps(
   measure: fn(Int) -> F64,
 ) -> fine_model.Answer {
   scene = random_scene(edit rng)
-  var obstacles = labeled(scene.obstacles.map(polygon => polygon.map(place)))
-  for i, polygon in scene.obstacles {
-    obstacles[i].gap = measure(random_gap(edit rng, scene, polygon))
-  }
-
+  gaps = scene.obstacles.map(polygon => measure(random_gap(edit rng, scene, polygon)))
+  obstacles = with_gaps(scene.obstacles.map(polygon => polygon.map(place)), gaps)
   check_answer(scene.shape.map(place), place(Dot { x: 0, y: 0 }), obstacles)
 }
 

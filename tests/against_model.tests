@@ -3,9 +3,10 @@
 import math { tau }
 import random
 import swing { Body, ObstacleName, Point, Range, Stop, Swing, Turn }
-import ./helpers { labeled, named, swing_of }
+import ./helpers { labeled, named, swing_of, with_gaps }
+import ../geometry/shapes { origin }
 import ./model { Angle, Dot, Polygon, Spot }
-import ./random_scenes { Scene, random_dots, random_scene }
+import ./random_scenes { Scene, random_dots, random_gap, random_scene }
 
 // In scenes this small, every range and every overlap is wider than this.
 const nudge = 2e-6
@@ -16,10 +17,12 @@ fn Scene.is_free(self, angle: Angle) -> Bool {
   not @obstacles.any(obstacle => model.overlaps(@shape, obstacle, angle))
 }
 
-fn is_listed(found: Swing, radians: F64) -> Bool {
+// Whether an angle is in a range, and so is the given width after it.
+fn is_listed(found: Swing, radians: F64, width: F64 = 0.0) -> Bool {
   :ranges(ranges) = found.free else return true
   ranges.any(range => {
-    (radians - range.low.angle + 1e-13).floor_mod(tau) <= range.high.angle - range.low.angle + 2e-13
+    (radians - range.low.angle + 1e-13).floor_mod(tau) + width
+      <= range.high.angle - range.low.angle + 2e-13
   })
 }
 
@@ -119,6 +122,76 @@ fn check_rounded_stop(found: Swing, stop: Stop, onward: F64) {
 test "ranges, stops and contacts agree with the model" {
   var rng = random.new(u64(each(0..20)))
   for _ in 0..100 { random_scene(edit rng).check() }
+}
+
+fn Scene.swing(self, gaps: [F64]) -> Swing {
+  Swing(points(@shape), origin, with_gaps(@obstacles.map(points), gaps))
+}
+
+// Returns how much farther than its gap the shape is from the obstacle that leaves it least room.
+fn Scene.room_to_spare(self, gaps: [F64], radians: F64) -> F64 {
+  var least = F64.infinity()
+  for i, obstacle in @obstacles {
+    least = min(least, model.distance(@shape, obstacle, radians) - gaps[i])
+  }
+
+  least
+}
+
+test "a turn keeps every gap, and only what's too close or overlaps isn't free" {
+  var rng = random.new(u64(each(20..25)))
+  for _ in 0..100 {
+    scene = random_scene(edit rng)
+    gaps = scene.obstacles.map(obstacle => F64(random_gap(edit rng, scene, obstacle)) / 10.0)
+    found = scene.swing(gaps)
+    for _ in 0..20 {
+      angle = Angle.near(tau * rng.float())
+      (start, is_clear) = (angle.radians(), scene.is_free(angle))
+      if not is_listed(found, start) {
+        expect not is_clear or scene.room_to_spare(gaps, start) < 0.0
+        continue
+      }
+
+      expect is_clear
+      (from, to) =
+        (found.turn(0.0, start).angle, found.turn(20.0 * rng.float() - 10.0, start).angle)
+      expect every step in 0..=10 {
+        scene.room_to_spare(gaps, from + (to - from) * F64(step) / 10.0) > -1e-13
+      }
+    }
+
+    :ranges(ranges) = found.free else continue
+    for range in ranges {
+      check_laps(found, range)
+      check_rounded_stop(found, range.low, -1.0)
+      check_rounded_stop(found, range.high, 1.0)
+    }
+  }
+}
+
+test "raising a gap never frees an angle, or changes what overlaps" {
+  var rng = random.new(u64(each(30..33)))
+  for _ in 0..100 {
+    scene = random_scene(edit rng)
+    var gaps = List.filled(scene.obstacles.size, 0.0), before = scene.swing(gaps)
+    for i, obstacle in scene.obstacles {
+      tight = F64(random_gap(edit rng, scene, obstacle)) / 10.0
+      for gap in [tight / 2.0, tight] {
+        gaps[i] = gap
+        after = scene.swing(gaps)
+        expect after.overlapping == before.overlapping
+        expect before.too_close.all(name => after.too_close.has(name))
+        match after.free {
+          :everywhere => expect before.free is :everywhere
+          :ranges(ranges) => expect ranges.all(range => {
+            is_listed(before, range.low.angle, range.high.angle - range.low.angle)
+          })
+        }
+
+        before = after
+      }
+    }
+  }
 }
 
 test "a polygon is accepted just if the model finds it simple" {

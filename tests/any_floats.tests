@@ -3,7 +3,8 @@
 import math { tau }
 import random { Rng }
 import swing { Contact, Point, Range, Stop, Swing }
-import ./helpers { labeled }
+import ../geometry/shapes { box, origin }
+import ./helpers { labeled, with_gaps }
 
 fn random_point(edit rng: Rng) -> Point {
   scale = [1e-300, 1e-17, 1.0, 1.0, 1.0, 1e17, F64.max_value()][rng.below(7)]
@@ -11,14 +12,15 @@ fn random_point(edit rng: Rng) -> Point {
 }
 
 // The shape shares up to two corners with the obstacle, so the two often start in contact.
-fn triangles(points: [Point], offset: Int, pivot: Int) -> Swing {
-  Swing(points[..3], points[pivot], labeled([copy points[offset..offset + 3]]))
+fn triangles(points: [Point], offset: Int, pivot: Int, gap: F64) -> Swing {
+  Swing(points[..3], points[pivot], with_gaps([copy points[offset..offset + 3]], [gap]))
 }
 
 fn mirrored(stop: Stop) -> List<Contact> {
   stop.contacts.map(contact => Contact {
     ..contact,
     point: Point(contact.point.x, -contact.point.y),
+    across_gap: contact.across_gap.map(point => Point(point.x, -point.y)),
   })
 }
 
@@ -33,17 +35,19 @@ test "ranges are in order and apart, and a mirror swaps their ends" {
   var rng = random.new(u64(each(0..150)))
   points = List.filled_by(7, _ => random_point(edit rng))
   (offset, pivot) = (rng.between(1, 3), rng.below(7))
-  found = triangles(points, offset, pivot)
-  mirror = triangles(points.map(point => Point(point.x, -point.y)), offset, pivot)
-  expect found.overlapping == mirror.overlapping
+  gap = each(0.0, random_point(edit rng).x.abs())
+  found = triangles(points, offset, pivot, gap)
+  mirror = triangles(points.map(point => Point(point.x, -point.y)), offset, pivot, gap)
+  expect found.overlapping == mirror.overlapping and found.too_close == mirror.too_close
+  is_clear = found.overlapping.is_empty() and found.too_close.is_empty()
 
   (:ranges(ranges), :ranges(others)) = (found.free, mirror.free) else {
-    expect found.free == mirror.free and found.overlapping.is_empty()
+    expect found.free == mirror.free and is_clear
     return
   }
 
   expect every i in 1..ranges.size { ranges[i - 1].high.angle < ranges[i].low.angle }
-  expect found.overlapping.is_empty() == (ranges.first() is some(first) and first.has(0.0))
+  expect is_clear == (ranges.first() is some(first) and first.has(0.0))
   expect ranges.size == others.size
   expect ranges.all(range => others.any(other => are_mirrored(range, other)))
 }
@@ -83,10 +87,16 @@ fn is_in_place(contact: Contact, obstacle: [Point]) -> Bool {
 
 test "the largest and smallest coordinates get an answer or a refusal" {
   var rng = random.new(u64(each(0..10))), stops = 0
+  has_gaps = each(false, true)
   for _ in 0..100 {
     points = extreme_points(edit rng, 9)
     obstacle = copy points[4..rng.between(7, 8)]
-    found = Swing(points[..rng.between(3, 4)], points[8], labeled([obstacle])) catch invalid {
+    gap = if has_gaps { extremes[rng.between(1, extremes.size - 1)] } else { 0.0 }
+    found = Swing(
+      points[..rng.between(3, 4)],
+      points[8],
+      with_gaps([obstacle], [gap]),
+    ) catch invalid {
       expect invalid is :shape(:too_few_corners | :edges_meet(_, _))
         or invalid is :obstacle(_, :too_few_corners | :edges_meet(_, _))
       continue
@@ -99,7 +109,7 @@ test "the largest and smallest coordinates get an answer or a refusal" {
     }
   }
 
-  expect stops >= 10
+  expect stops >= if has_gaps { 2 } else { 10 }
 }
 
 test "any floats at all get an answer or a refusal" (
@@ -112,4 +122,24 @@ test "any floats at all get an answer or a refusal" (
     and obstacle.all(point => point.is_finite())
   _ = Swing(shape, pivot, labeled([copy obstacle[..]])) catch _ { return }
   expect is_finite
+}
+
+test "any float at all is a gap, or is refused" (gap: F64) {
+  (shape, wall) = (box(0, 0, 4, 1), box(-9, 2, 9, 3))
+  _ = Swing(shape, origin, with_gaps([wall], [gap])) catch invalid {
+    expect invalid is :gap(_) and not 0.0 <= gap < F64.infinity()
+    return
+  }
+
+  expect 0.0 <= gap < F64.infinity()
+}
+
+test "a point on the shape is infinite if it's turned past the largest float" {
+  pivot = Point(1.7e308, 0)
+  needle = [pivot, Point(1.2e308, 0), Point(1.7e308, -1)]
+  post = box(1.7e308, -6e307, 1.75e308, -5e307)
+  stop = Swing(needle, pivot, with_gaps([post], [2e307])).first_stop(:clockwise)
+  expect stop is some(found) and found.contacts.all(one => {
+    one.point == Point(1.75e308, -5e307) and one.shape_point().x == F64.infinity()
+  })
 }

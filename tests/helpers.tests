@@ -16,6 +16,12 @@ pub fn labeled(obstacles: [List<Point>]) -> List<Obstacle> {
   })
 }
 
+pub fn with_gaps(obstacles: [List<Point>], gaps: [F64]) -> List<Obstacle> {
+  var spaced = labeled(obstacles)
+  for i, gap in gaps { spaced[i].gap = gap }
+  spaced
+}
+
 pub fn named(obstacle: Size, label: Str) -> ObstacleName { ObstacleName { obstacle, label } }
 
 pub fn degrees(radians: F64) -> F64 { radians.to_degrees().round_to(2) }

@@ -62,3 +62,18 @@ test "each of many obstacles only costs as much as the part of the shape that ca
   expect (found.free is :everywhere) == is_free
   expect found.overlapping.size == if is_free { 0 } else if radius < 1e7 { size } else { 1 }
 }
+
+test "gaps cost little where the shape never comes near, however narrowly" {
+  // The posts are just outside the wheel, or between the pivot and the wheel.
+  wheel = star(1e7, 1e7)
+  (shape, radius) =
+    each((wheel, 1e7 + 4.0), (wheel.map(point => Point(point.x + 9e7, point.y)), 5e6))
+  obstacles = posts(radius).map(post => Obstacle { ..post, gap: 1.0 / 3.0 })
+  expect Swing(shape, origin, obstacles).free is :everywhere
+}
+
+test "a gap that takes in the whole shape is quick to find too close" {
+  far_wheel = star(1e7, 1e7).map(point => Point(point.x + 9e7, point.y))
+  found = Swing(star(1e7, 1e7), origin, [Obstacle { label: "wheel", corners: far_wheel, gap: 1e9 }])
+  expect found.free == :ranges([]) and found.too_close.size == 1
+}

@@ -14,27 +14,21 @@ pub fn blocking(scene: Scene, mark: Mark, direction: Direction) -> List<Contact>
 
   // Every event that blocks the turn is named in every way that it can be, and no other is.
   claim every event in mark {
-    not blocks(event, direction) or is_named(event, result, scene)
+    not event.blocks(direction) or is_named(event, result, scene)
   }
 
   claim every contact in result {
-    any event in mark { blocks(event, direction) and names(contact, event, scene) }
+    any event in mark { event.blocks(direction) and names(contact, event, scene) }
   }
 
   var contacts = List<Contact>()
   for i, event in mark {
     invariant every done in mark[..i] {
-      not blocks(done, direction) or is_named(done, contacts, scene)
+      not done.blocks(direction) or is_named(done, contacts, scene)
     }
 
-    match event.kind {
-      :touch(_, met) => if met.blocks(direction) {
-        contacts += named(scene, event, :shape) + named(scene, event, :obstacle)
-      }
-      :approach(near) => if near.blocks(direction) {
-        contacts.push(named_approach(scene, event.obstacle, near))
-      }
-      :always_near => {}
+    if event.blocks(direction) {
+      contacts += named(scene, event, :shape) + named(scene, event, :obstacle)
     }
   }
 
@@ -43,14 +37,18 @@ pub fn blocking(scene: Scene, mark: Mark, direction: Direction) -> List<Contact>
   )
 }
 
-// Returns a touch's contacts whose corner is the given body's.
+// Returns the event's contacts whose corner is the given body's.
 fn named(scene: Scene, event: Event, corner_of: Body) -> List<Contact> {
-  proved require scene.has(event) and event.kind is :touch(_, _)
+  proved require scene.has(event)
 
   claim every contact in result { names(contact, event, scene) }
   claim is_corner_named(event, corner_of, result, scene)
 
-  :touch(at, met) = event.kind else never
+  if event.kind is :approach(near) and near.corner_of == corner_of {
+    return [named_approach(scene, event.obstacle, near)]
+  }
+
+  :touch(at, met) = event.kind else return []
   pair = scene.pair(event.obstacle)
   (own, spot, other, wedge) = match corner_of {
     :shape => (pair.shape, at.shape, pair.obstacle, met.obstacle)
@@ -107,14 +105,6 @@ fn point_of(scene: Scene, at: Location) -> Point {
 }
 
 // The claims' own terms.
-
-spec fn blocks(event: Event, direction: Direction) -> Bool {
-  match event.kind {
-    :touch(_, met) => met.blocks(direction)
-    :approach(near) => near.blocks(direction)
-    :always_near => false
-  }
-}
 
 // The contact has a corner that's at the event, and an edge of the other body that it's on or near.
 spec fn names(contact: Contact, event: Event, scene: Scene) -> Bool {

@@ -4,7 +4,7 @@ import ../exact/angle { Angle }
 import ../exact/grid { Grid, Length }
 import ../exact/rotation { Radians }
 import ../geometry/approach { Approach, Spacing }
-import ../geometry/meeting { Meeting }
+import ../geometry/meeting { Direction, Meeting }
 import ../geometry/outline { Outline }
 import ../geometry/touch { Pair, Touch, is_on }
 
@@ -25,6 +25,15 @@ pub data Scene {
 pub type Kind = touch(Touch, Meeting) | approach(Approach) | always_near
 
 pub data Event { obstacle: Size, kind: Kind, radians: Radians }
+
+// Whether the least turn would begin an overlap here, or bring a corner too close.
+pub fn Event.blocks(self, direction: Direction) -> Bool {
+  match @kind {
+    :touch(_, met) => met.blocks(direction)
+    :approach(near) => near.blocks(direction)
+    :always_near => false
+  }
+}
 
 // All the events at one exact angle.
 pub type Mark = List<Event>

@@ -148,7 +148,7 @@ fn ended_by(mark: Mark) -> List<Cause> {
         for (moving, fixed) in ray_pairs(met) { causes.push(crossing(event, moving, fixed)) }
       }
       :approach(near) => causes.push(nearness(event, near))
-      :always_near => {}
+      :always_near => causes.push(Cause { obstacle: event.obstacle, reason: :always_near })
     }
   }
 
@@ -326,7 +326,8 @@ spec fn ends(event: Event, cause: Cause) -> Bool {
       and near.corner_of == body
       and near.corner == corner
       and near.edge == edge
-    :nesting | :always_near => false
+    :nesting => false
+    :always_near => event.kind is :always_near
   }
 }
 

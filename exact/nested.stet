@@ -1,8 +1,10 @@
 // Numbers with one square root inside another. A line that's a gap away from a slanted edge already
 // has a root in it, the edge's length, so it takes a second to say where a circle meets that line.
 
+part proofs/nested
+
 import big { Integer }
-import ./surd { Sign, Surd, sign_of_sum }
+import ./surd { Exact, Sign, Surd, sign_of, sign_of_sum }
 
 // A float is rounded from this many binary digits, which is well past what it can show.
 const float_bits = 66
@@ -12,27 +14,50 @@ const float_bits = 66
 pub data Nested { whole: Integer, inner: Integer, outer: Integer, radicand: Surd }
 
 pub fn Nested.sign(self) -> Sign {
+  claim every roots: Whole {
+    if @has_roots(roots) { result == sign_of(@at(roots)) }
+  } by {
+    head_and_tail(self, roots)
+  }
+
   head = @head()
   sign_of_sum(head.sign(), @tail_sign(), () => head.squared().sub(@tail_squared()).sign())
 }
 
 // Returns the sign of self - other. Their radicands may differ, at both levels.
 pub fn Nested.compare(self, other: Nested) -> Sign {
-  roots = Roots { first: @radicand.radicand, second: other.radicand.radicand }
-  heads = with_first_root(@head()).sub(with_second_root(other.head()))
-  (heads_sign, heads_squared) = (roots.sign(heads), roots.mul(heads, heads))
-  (tail_sign, tail_squared) = (@tail_sign(), with_first_root(@tail_squared()))
+  claim every own: Whole {
+    every others: Whole {
+      if @has_roots(own) and other.has_roots(others) {
+        result == sign_of(@at(own) - other.at(others))
+      }
+    }
+  }
 
-  // The difference is the heads' difference, plus this tail, less the other tail.
-  rest_sign = sign_of_sum(heads_sign, tail_sign, () => roots.sign(heads_squared.sub(tail_squared)))
-  sign_of_sum(rest_sign, -other.tail_sign(), () => {
-    // The squares differ by this, and by twice the heads' difference times this tail.
-    squares = heads_squared.add(tail_squared).sub(with_second_root(other.tail_squared()))
-    sign_of_sum(roots.sign(squares), heads_sign * tail_sign, () => {
-      product = roots.mul(heads_squared, tail_squared)
-      roots.sign(roots.mul(squares, squares).sub(product.times(4)))
-    })
-  })
+  radicands = Roots { first: @radicand.radicand, second: other.radicand.radicand }
+  heads = with_first_root(@head()).sub(with_second_root(other.head()))
+  tail = Term { sign: @tail_sign(), squared: with_first_root(@tail_squared()) }
+  other_tail = Term { sign: -other.tail_sign(), squared: with_second_root(other.tail_squared()) }
+  order = radicands.sign_of_three(heads, tail, other_tail)
+  prove every own: Whole {
+    every others: Whole {
+      if @has_roots(own) and other.has_roots(others) {
+        order == sign_of(@at(own) - other.at(others))
+      }
+    }
+  } by {
+    spec both = Whole { first: own.first, second: others.first }
+    prove radicands.are(both)
+    prove heads.at(both) == @head_at(own) - other.head_at(others)
+    prove tail.squared.at(both) == @tail_at(own) * @tail_at(own)
+    prove other_tail.squared.at(both) == other.tail_at(others) * other.tail_at(others)
+    prove tail.has(@tail_at(own), both)
+    prove other_tail.has(-other.tail_at(others), both)
+    spec given = Values { roots: both, b: @tail_at(own), c: -other.tail_at(others) }
+    prove order == sign_of(heads.at(given.roots) + given.b + given.c)
+  }
+
+  order
 }
 
 pub fn Nested.times(self, scale: Integer) -> Nested {
@@ -70,9 +95,28 @@ fn Nested.head(self) -> Surd {
   Surd { whole: @whole, factor: @inner, radicand: @radicand.radicand }
 }
 
-fn Nested.tail_sign(self) -> Sign { @outer.sign() * @radicand.sign() }
+fn Nested.tail_sign(self) -> Sign {
+  claim every roots: Whole {
+    if @has_roots(roots) { result == sign_of(@tail_at(roots)) }
+  } by {
+    head_and_tail(self, roots)
+  }
 
-fn Nested.tail_squared(self) -> Surd { @radicand.times(@outer.mul(@outer)) }
+  @outer.sign() * @radicand.sign()
+}
+
+fn Nested.tail_squared(self) -> Surd {
+  claim result.exact() == @radicand.exact().times(@outer.value() * @outer.value())
+  claim every roots: Whole {
+    if @has_roots(roots) {
+      result.exact().at(roots.first) == @tail_at(roots) * @tail_at(roots)
+    }
+  } by {
+    head_and_tail(self, roots)
+  }
+
+  @radicand.times(@outer.mul(@outer))
+}
 
 // The inner radicands of two numbers that are being compared.
 data Roots { first: Integer, second: Integer } where not first.negative and not second.negative
@@ -81,16 +125,22 @@ data Roots { first: Integer, second: Integer } where not first.negative and not 
 data Mixed { whole: Integer, first: Integer, second: Integer, both: Integer }
 
 fn with_first_root(surd: Surd) -> Mixed {
+  claim every roots: Whole { result.at(roots) == surd.exact().at(roots.first) }
+
   zero = Integer.from_int(0)
   Mixed { whole: surd.whole, first: surd.factor, second: zero, both: zero }
 }
 
 fn with_second_root(surd: Surd) -> Mixed {
+  claim every roots: Whole { result.at(roots) == surd.exact().at(roots.second) }
+
   zero = Integer.from_int(0)
   Mixed { whole: surd.whole, first: zero, second: surd.factor, both: zero }
 }
 
 fn Mixed.add(self, other: Mixed) -> Mixed {
+  claim every roots: Whole { result.at(roots) == @at(roots) + other.at(roots) }
+
   Mixed {
     whole: @whole.add(other.whole),
     first: @first.add(other.first),
@@ -99,9 +149,15 @@ fn Mixed.add(self, other: Mixed) -> Mixed {
   }
 }
 
-fn Mixed.sub(self, other: Mixed) -> Mixed { @add(other.times(-1)) }
+fn Mixed.sub(self, other: Mixed) -> Mixed {
+  claim every roots: Whole { result.at(roots) == @at(roots) - other.at(roots) }
+
+  @add(other.times(-1))
+}
 
 fn Mixed.times(self, scale: Int) -> Mixed {
+  claim every roots: Whole { result.at(roots) == @at(roots) * scale }
+
   Mixed {
     whole: @whole.mul_int(scale),
     first: @first.mul_int(scale),
@@ -111,6 +167,10 @@ fn Mixed.times(self, scale: Int) -> Mixed {
 }
 
 fn Roots.mul(self, a: Mixed, b: Mixed) -> Mixed {
+  claim every roots: Whole {
+    if @are(roots) { result.at(roots) == a.at(roots) * b.at(roots) }
+  }
+
   Mixed {
     whole: a.whole.mul(b.whole)
       .add(a.first.mul(b.first).mul(@first))
@@ -129,10 +189,69 @@ fn Roots.mul(self, a: Mixed, b: Mixed) -> Mixed {
 }
 
 fn Roots.sign(self, number: Mixed) -> Sign {
+  claim every roots: Whole {
+    if @are(roots) { result == sign_of(number.at(roots)) }
+  } by {
+    mixed_sign(self, number, roots)
+  }
+
   // The number is whole + factor * sqrt(second).
   whole = Surd { whole: number.whole, factor: number.first, radicand: @first }
   factor = Surd { whole: number.second, factor: number.both, radicand: @first }
   sign_of_sum(whole.sign(), factor.sign() * @second.sign(), () => {
     whole.squared().sub(factor.squared().times(@second)).sign()
   })
+}
+
+// A term that's known only by its sign and its square.
+data Term { sign: Sign, squared: Mixed }
+
+fn Roots.sign_of_two(self, a: Mixed, b: Term) -> Sign {
+  claim every given: Values {
+    if @are(given.roots) and b.has(given.b, given.roots) {
+      result == sign_of(a.at(given.roots) + given.b)
+    }
+  } by {
+    two_terms(a.at(given.roots), given.b)
+  }
+
+  sign_of_sum(@sign(a), b.sign, () => @sign(@mul(a, a).sub(b.squared)))
+}
+
+fn Roots.sign_of_three(self, a: Mixed, b: Term, c: Term) -> Sign {
+  claim every given: Values {
+    if @are(given.roots) and b.has(given.b, given.roots) and c.has(given.c, given.roots) {
+      result == sign_of(a.at(given.roots) + given.b + given.c)
+    }
+  } by {
+    two_terms(a.at(given.roots) + given.b, given.c)
+  }
+
+  sign_of_sum(@sign_of_two(a, b), c.sign, () => @compare_squares(a, b, c))
+}
+
+// Returns the sign of (a + b)² - c², which is (a² + b² - c²) + 2ab.
+fn Roots.compare_squares(self, a: Mixed, b: Term, c: Term) -> Sign {
+  claim every given: Values {
+    if @are(given.roots) and b.has(given.b, given.roots) { result == given.squares_sign(a, c) }
+  }
+
+  a_squared = @mul(a, a)
+  squares = a_squared.add(b.squared).sub(c.squared)
+  twice_product = Term { sign: @sign(a) * b.sign, squared: @mul(a_squared, b.squared).times(4) }
+  order = @sign_of_two(squares, twice_product)
+  prove every given: Values {
+    if @are(given.roots) and b.has(given.b, given.roots) { order == given.squares_sign(a, c) }
+  } by {
+    spec a_value = a.at(given.roots)
+    spec product = Values { ..given, b: 2 * a_value * given.b }
+    square_of_sum(a_value, given.b)
+    prove a_squared.at(given.roots) == a_value * a_value
+    prove squares.at(given.roots)
+      == a_value * a_value + given.b * given.b - c.squared.at(given.roots)
+    prove twice_product.has(product.b, product.roots)
+    prove order == sign_of(squares.at(product.roots) + product.b)
+  }
+
+  order
 }

@@ -39,6 +39,8 @@ pub fn Surd.times(self, scale: Integer) -> Surd {
 
 // The two have to have the same radicand.
 pub fn Surd.sub(self, other: Surd) -> Surd {
+  claim result.exact() == @exact().minus(other.exact())
+
   Surd { whole: @whole.sub(other.whole), factor: @factor.sub(other.factor), radicand: @radicand }
 }
 
@@ -107,7 +109,11 @@ pub spec fn Exact.compare(self, other: Exact) -> Int {
 
 spec fn Exact.plus(self, whole: Int) -> Exact { Exact { ..self, whole: @whole + whole } }
 
-spec fn Exact.squared(self) -> Exact {
+pub spec fn Exact.minus(self, other: Exact) -> Exact {
+  Exact { ..self, whole: @whole - other.whole, factor: @factor - other.factor }
+}
+
+pub spec fn Exact.squared(self) -> Exact {
   Exact {
     whole: @whole * @whole + @factor * @factor * @radicand,
     factor: 2 * @whole * @factor,

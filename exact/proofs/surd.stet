@@ -31,7 +31,7 @@ proof fn signed_squares_keep_order(a: Int, b: Int) {
   claim sign_of(signed_square(a) - signed_square(b)) == sign_of(a - b)
 }
 
-spec fn sum_sign(first: Int, second: Int, by_squares: Int) -> Int {
+pub spec fn sum_sign(first: Int, second: Int, by_squares: Int) -> Int {
   if first * second >= 0 { sign_of(first + second) } else { first * by_squares }
 }
 

@@ -111,8 +111,6 @@ fn Nested.tail_squared(self) -> Surd {
     if @has_roots(roots) {
       result.exact().at(roots.first) == @tail_at(roots) * @tail_at(roots)
     }
-  } by {
-    head_and_tail(self, roots)
   }
 
   @radicand.times(@outer.mul(@outer))
@@ -223,8 +221,6 @@ fn Roots.sign_of_three(self, a: Mixed, b: Term, c: Term) -> Sign {
     if @are(given.roots) and b.has(given.b, given.roots) and c.has(given.c, given.roots) {
       result == sign_of(a.at(given.roots) + given.b + given.c)
     }
-  } by {
-    two_terms(a.at(given.roots) + given.b, given.c)
   }
 
   sign_of_sum(@sign_of_two(a, b), c.sign, () => @compare_squares(a, b, c))
@@ -246,11 +242,7 @@ fn Roots.compare_squares(self, a: Mixed, b: Term, c: Term) -> Sign {
     spec a_value = a.at(given.roots)
     spec product = Values { ..given, b: 2 * a_value * given.b }
     square_of_sum(a_value, given.b)
-    prove a_squared.at(given.roots) == a_value * a_value
-    prove squares.at(given.roots)
-      == a_value * a_value + given.b * given.b - c.squared.at(given.roots)
     prove twice_product.has(product.b, product.roots)
-    prove order == sign_of(squares.at(product.roots) + product.b)
   }
 
   order

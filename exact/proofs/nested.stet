@@ -67,7 +67,6 @@ proof fn head_and_tail(x: Nested, roots: Whole) {
     == surd.sum_sign(head.sign(), tail_sign, head.squared().minus(square).sign())
 
   surd.sign_with_whole_root(x.radicand.exact(), roots.first)
-  prove square.at(roots.first) == x.tail_at(roots) * x.tail_at(roots)
   surd_and_term(head, roots.first, x.tail_at(roots), square)
 }
 
@@ -100,7 +99,6 @@ proof fn surd_and_term(x: Exact, root: Int, term: Int, square: Exact) {
 
   prove x.squared().minus(square).at(root) == x.at(root) * x.at(root) - term * term
 
-  surd.sign_with_whole_root(x, root)
   surd.sign_with_whole_root(x.squared().minus(square), root)
   two_terms(x.at(root), term)
 }

@@ -14,8 +14,8 @@ fn gear(center: Point, inner: F64, outer: F64, corners: Size) -> List<Point> {
   List.filled_by(corners, i => around(center, if i % 2 == 0 { outer } else { inner }, i, corners))
 }
 
-fn time(name: Str, shape: [Point], polygons: [List<Point>]) {
-  obstacles = polygons.map(corners => Obstacle { label: "obstacle", corners })
+fn time(name: Str, shape: [Point], polygons: [List<Point>], gap: F64 = 0.0) {
+  obstacles = polygons.map(corners => Obstacle { label: "obstacle", corners, gap })
   start = Clock.monotonic()
   found = Swing(shape, origin, obstacles)
   free = if found.free is :ranges(ranges) { "in {ranges.size} ranges" } else { "everywhere" }
@@ -35,4 +35,13 @@ fn main() {
   time("gears on one axle, of 500 corners each", gear(origin, 5, 10, 500), [
     gear(origin, 6, 11, 500),
   ])
+
+  time("an arm among 10,000 posts with gaps", arm, posts, gap: 1e-3)
+  time("the same posts, out of reach", gear(origin, 4, 4, 4), posts, gap: 1e-3)
+  (cam, roller) = (gear(Point(1, 0), 2, 2, 1000), gear(Point(-3, 0), 1, 1, 1000))
+  time("a cam and a roller with a gap, of 1,000 corners each", cam, [roller], gap: 0.025)
+  (driver, driven) = (gear(origin, 9.8, 10, 500), gear(Point(19.9, 0), 9.8, 10, 500))
+  time("meshed gears with a gap, of 500 corners each", driver, [driven], gap: 0.01)
+  (small, large) = (gear(origin, 5, 10, 200), gear(origin, 6, 11, 200))
+  time("gears on one axle with a gap, of 200 corners each", small, [large], gap: 0.01)
 }

@@ -20,7 +20,9 @@ fn Margin.entered_by(self, radius: F64) -> Text {
   found
     .sorted_by(((degrees, _)) => degrees)
     .map(((degrees, entry)) => {
-      "{if entry.clockwise { "<" } else { "" }}{degrees}{if entry.counterclockwise { ">" } else { "" }}"
+      back = if entry.clockwise { "<" } else { "" }
+      onward = if entry.counterclockwise { ">" } else { "" }
+      "{back}{degrees}{onward}"
     })
     .join(" ")
 }

@@ -172,6 +172,7 @@ test "a door keeps a gap from a chest, and far boxes change nothing" {
   expect low == ranges_of(Swing(box(0, 0, 0.8, 0.04), origin, room[..2]))[0].low
   expect low.angle == 0.0 and high.angle.is_near(1.7410915008177081, 1e-14)
   expect names(high) == ["corner 2 of the shape near edge 1 of chest"]
+  expect high.contacts[0].point.x == -0.2 and high.contacts[0].shape_point().x == -0.175
 
   for x in 3..=202 {
     for y in 0..=99 {

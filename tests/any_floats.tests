@@ -86,6 +86,7 @@ fn is_in_place(contact: Contact, obstacle: [Point]) -> Bool {
 }
 
 test "the largest and smallest coordinates get an answer or a refusal" {
+  set_time_limit(120s)
   var rng = random.new(u64(each(0..10))), stops = 0
   has_gaps = each(false, true)
   for _ in 0..100 {

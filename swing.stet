@@ -18,6 +18,7 @@ import ./free
 import ./geometry/meeting
 import ./geometry/outline { Outline }
 import ./geometry/polygon
+import ./notches { NotchCount, beside }
 import ./sweep/arcs { Arc }
 import ./sweep/events { Mark, Scene }
 import ./sweep/overlaps
@@ -68,6 +69,14 @@ pub Refused is Shown {
       :starts_in_overlap => "the shape overlaps an obstacle or is too close to one before it turns"
       :angle_not_finite => "an angle isn't finite"
     }
+  }
+}
+
+pub data BadNotches { count: Int }
+
+pub BadNotches is Shown {
+  fn text(self) -> Text {
+    "a full turn may have from 1 to 1,000,000 notches, and not {@count}"
   }
 }
 
@@ -214,6 +223,22 @@ pub fn Swing.turn(self, amount: F64, start: F64 = 0.0) -> Turn fails Refused {
   if target > high.angle { return Turn { angle: high.angle, stopped_by: high.contacts } }
   if target < low.angle { return Turn { angle: low.angle, stopped_by: low.contacts } }
   Turn { angle: target, stopped_by: [] }
+}
+
+// Makes a `turn`, and then settles into the nearest notch that no stop keeps it from. If its range
+// has no notch, it stays where the turn ended. `notches` is how many a full turn has, evenly
+// spaced from angle 0. The contacts are those of the turn, before it settled.
+pub fn Swing.turn_to_notch(self, amount: F64, notches: Int, start: F64 = 0.0) -> Turn
+    fails Refused | BadNotches {
+  count = NotchCount.of(notches) else fail BadNotches { count: notches }
+  Turn { angle: end, stopped_by } = take @turn(amount, start)
+  (nearer, other) = beside(end, amount, count)
+  :ranges(listed) = @free else return Turn { angle: nearer, stopped_by }
+
+  // The end is in the range, so if neither notch beside it is, then no notch is.
+  (index, _) = place_among(listed, end)
+  angle = [nearer, other].first_where(notch => listed[index].has(notch)) else end
+  Turn { angle, stopped_by }
 }
 
 // Returns which range an angle is in, and the angle as that range has it, which may differ by some

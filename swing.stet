@@ -237,8 +237,21 @@ pub fn Swing.turn_to_notch(self, amount: F64, notches: Int, start: F64 = 0.0) ->
 
   // The end is in the range, so if neither notch beside it is, then no notch is.
   (index, _) = place_among(listed, end)
-  angle = [nearer, other].first_where(notch => listed[index].has(notch)) else end
+  angle = notch_in(listed, index, nearer) else notch_in(listed, index, other) else end
   Turn { angle, stopped_by }
+}
+
+// Returns the angle that a notch has in one range, or none if it's out of that range's reach. A
+// notch counts as a stop just as a start does. So rounding can't cost a handle the notch at its end
+// stop, and a notch at a thin obstacle doesn't get an angle on each side.
+fn notch_in(listed: [Range], index: Size, notch: F64) -> F64? {
+  proved require free.are_apart(listed) and index < listed.size
+
+  nearest = notch.clamp(listed[index].low.angle, listed[index].high.angle)
+  if nearest == notch { return notch }
+  if (nearest - notch).abs() > start_tolerance { return none }
+  (_, counted) = place_among(listed, notch) catch _ { return none }
+  if counted == nearest { counted } else { none }
 }
 
 // Returns which range an angle is in, and the angle as that range has it, which may differ by some

@@ -131,3 +131,45 @@ test "a shape whose range has no notch stays where the turn ended" {
   (amount, notches) = (each(-9.0, 0.0, 0.1, 9.0), each(1, 3))
   expect found.turn_to_notch(amount, notches, start: 3.0) == found.turn(amount, start: 3.0)
 }
+
+fn turned(polygon: [Point], angle: F64) -> List<Point> {
+  (cos, sin) = (angle.cos(), angle.sin())
+  polygon.map(point => Point(cos * point.x - sin * point.y, sin * point.x + cos * point.y))
+}
+
+test "a handle keeps the notch at its end stop, whichever way rounding went" {
+  side = each(-1.0, 1.0)
+  var moved = 0
+  for degree in 1..300 {
+    wall = turned(box(2, 0, 3, side), radians(side * F64(degree)))
+    found = swing_of(box(1, 0, 4, -0.1 * side), [wall])
+    pushed = found.turn_to_notch(9.0 * side, 360)
+    expect is_at(pushed, side * F64(degree))
+    expect found.turn_to_notch(radians(side * (F64(degree) - 0.3)), 360).angle == pushed.angle
+    expect found.turn_to_notch(0.0, 360, start: pushed.angle).angle == pushed.angle
+    if pushed.angle != alone().turn_to_notch(pushed.angle, 360).angle { moved += 1 }
+  }
+
+  expect moved >= 30
+}
+
+test "the lever has a notch at both ends of its range" {
+  expect is_at(under_shelf().turn_to_notch(9.0, 12), 30)
+  expect is_at(under_shelf().turn_to_notch(-9.0, 12), -210)
+}
+
+test "a notch counts as a stop that's within 1e-9, and not as one that's farther" {
+  door = box(0, 0, 0.8, 0.04)
+  near = swing_of(door, [box(0.78, -0.1, 2, 0.7e-9)])
+  expect near.turn_to_notch(-9.0, 12, start: 1.0) == near.turn(-9.0, start: 1.0)
+  far = swing_of(door, [box(0.78, -0.1, 2, 0.9e-9)])
+  expect is_at(far.turn_to_notch(-9.0, 12, start: 1.0), 30)
+}
+
+test "a notch at a hair belongs to one side of it at most" {
+  // The needle meets the hair just before 90 degrees, and is clear of it by 90 or just after.
+  (left, from_above) = each((1e-12, 90.0), (-1e-12, 120.0))
+  found = swing_of(box(1, 0, 4, 1e-300), [box(left, 2, 2e-12, 3), box(-1, -3, 1, -2)])
+  expect is_at(found.turn_to_notch(9.0, 12), 60)
+  expect is_at(found.turn_to_notch(-9.0, 12, start: 3.0), from_above)
+}

@@ -169,6 +169,53 @@ test "a turn keeps every gap, and only what's too close or overlaps isn't free" 
   }
 }
 
+// A slow model of settling. It writes out every notch in the range, and measures to each.
+fn settled(range: Range, end: F64, amount: F64, notches: Int) -> F64 {
+  reached = List
+    .filled_by(4 * notches, i => (360.0 * F64(i) / F64(notches) - 720.0).to_radians())
+    .filter(notch => range.low.angle - 1e-13 <= notch <= range.high.angle + 1e-13)
+  least = reached.map(notch => (notch - end).abs()).min() else return end
+  tied = reached.filter(notch => (notch - end).abs() <= least + 2e-9)
+  if amount >= 0.0 { tied[0] } else { tied[tied.size - 1] }
+}
+
+test "a turn settles where the model does, keeps every gap, and then stays" {
+  var rng = random.new(u64(each(40..45))), kept_back = 0, at_stops = 0
+  for _ in 0..100 {
+    scene = random_scene(edit rng)
+    scale = F64(rng.below(2))  // Half of the scenes have no gaps.
+    gaps =
+      scene.obstacles.map(obstacle => scale * F64(random_gap(edit rng, scene, obstacle)) / 10.0)
+    found = scene.swing(gaps)
+    :ranges(ranges) = found.free else continue
+    for range in ranges {
+      notches = [1, 2, 3, 4, 8, 12, 13, 360][rng.below(8)]
+      var start = range.low.angle, seen = List<F64>()
+      for _ in 0..10 {
+        // Half steps make ties.
+        amount = F64(rng.between(-5, 5))
+          * if rng.chance(0.7) { tau / F64(2 * notches) } else { 0.7 }
+        (plain, turn) = (found.turn(amount, start), found.turn_to_notch(amount, notches, start))
+        expect turn.angle.is_near(settled(range, plain.angle, amount, notches), 1e-14)
+        expect turn.stopped_by == plain.stopped_by and range.has(turn.angle)
+        expect found.turn_to_notch(0.0, notches, start: turn.angle)
+          == Turn { angle: turn.angle, stopped_by: [] }
+        expect scene.room_to_spare(gaps, turn.angle) > -1e-13
+        if (turn.angle / tau * F64(notches) + 0.5).floor_mod(1.0).is_near(0.5, 1e-12) {
+          expect seen.all(angle => angle == turn.angle or not angle.is_near(turn.angle, 1e-6))
+          seen.push(turn.angle)
+        }
+
+        if (turn.angle - plain.angle).abs() > tau / F64(2 * notches) + 1e-9 { kept_back += 1 }
+        if turn.angle != plain.angle and turn.angle == range.high.angle { at_stops += 1 }
+        start = turn.angle
+      }
+    }
+  }
+
+  expect kept_back >= 50 and at_stops >= 1
+}
+
 test "raising a gap never frees an angle, or changes what overlaps" {
   var rng = random.new(u64(each(30..33)))
   for _ in 0..100 {

@@ -2,7 +2,7 @@
 
 import math { tau }
 import random { Rng }
-import swing { Contact, Point, Range, Stop, Swing }
+import swing { Contact, Point, Refused, Range, Stop, Swing }
 import ../geometry/shapes { box, origin }
 import ./helpers { labeled, with_gaps }
 
@@ -143,4 +143,28 @@ test "a point on the shape is infinite if it's turned past the largest float" {
   expect stop is some(found) and found.contacts.all(one => {
     one.point == Point(1.75e308, -5e307) and one.shape_point().x == F64.infinity()
   })
+}
+
+test "any turn at all settles and then stays, or is refused as it is without notches" (
+  amount: F64,
+  start: F64,
+  count: u32,
+  has_wall: Bool,
+) {
+  notches = 1 + Int(count) % 1_000_000
+  found =
+    Swing(box(0, 0, 4, 1), Point(0, 0), labeled(if has_wall { [box(-9, 2, 9, 3)] } else { [] }))
+  plain = found.turn(amount, start) catch refused {
+    _ = found.turn_to_notch(amount, notches, start) catch Refused(again) {
+      expect again == refused
+      return
+    }
+
+    panic("it wasn't refused")
+  }
+
+  turn = found.turn_to_notch(amount, notches, start)
+  expect turn.stopped_by == plain.stopped_by
+  expect (turn.angle - plain.angle).abs() <= tau / F64(notches) + 4e-16 * plain.angle.abs()
+  expect found.turn_to_notch(0.0, notches, start: turn.angle).angle == turn.angle
 }

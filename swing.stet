@@ -7,7 +7,7 @@
 
 pub module
 
-part proofs/starts
+part proofs/settling, proofs/starts
 
 // Every index, sum and `where` is proved. README.md lists the calls of `panic` that are left.
 must only panic explicitly
@@ -18,7 +18,7 @@ import ./free
 import ./geometry/meeting
 import ./geometry/outline { Outline }
 import ./geometry/polygon
-import ./notches { NotchCount, beside }
+import ./notches { NotchCount, beside, is_notch }
 import ./sweep/arcs { Arc }
 import ./sweep/events { Mark, Scene }
 import ./sweep/overlaps
@@ -230,6 +230,25 @@ pub fn Swing.turn(self, amount: F64, start: F64 = 0.0) -> Turn fails Refused {
 // spaced from angle 0. The contacts are those of the turn, before it settled.
 pub fn Swing.turn_to_notch(self, amount: F64, notches: Int, start: F64 = 0.0) -> Turn
     fails Refused | BadNotches {
+  // The turn is made or refused as it is without notches, and has the same contacts.
+  claim if not 1 <= notches <= 1_000_000 {
+    fails BadNotches
+  } else if @turn(amount, start) returns plain {
+    succeeds
+      and identical(result.stopped_by, plain.stopped_by)
+      and result.angle == @settled(plain.angle, amount, notches)
+  } else if (start + amount).is_finite() {
+    fails :starts_in_overlap
+  } else {
+    fails :angle_not_finite
+  }
+
+  // Settling never takes the shape into an overlap, or through one.
+  claim if succeeds {
+    @free is :everywhere
+      or (@range_with(@counted_angle(start)) is some(range) and range.has(result.angle))
+  }
+
   count = NotchCount.of(notches) else fail BadNotches { count: notches }
   Turn { angle: end, stopped_by } = take @turn(amount, start)
   (nearer, other) = beside(end, amount, count)
@@ -237,21 +256,27 @@ pub fn Swing.turn_to_notch(self, amount: F64, notches: Int, start: F64 = 0.0) ->
 
   // The end is in the range, so if neither notch beside it is, then no notch is.
   (index, _) = place_among(listed, end)
-  angle = notch_in(listed, index, nearer) else notch_in(listed, index, other) else end
+  angle = @notch_in(listed[index], nearer) else @notch_in(listed[index], other) else end
   Turn { angle, stopped_by }
 }
 
 // Returns the angle that a notch has in one range, or none if it's out of that range's reach. A
 // notch counts as a stop just as a start does. So rounding can't cost a handle the notch at its end
 // stop, and a notch at a thin obstacle doesn't get an angle on each side.
-fn notch_in(listed: [Range], index: Size, notch: F64) -> F64? {
-  proved require free.are_apart(listed) and index < listed.size
+fn Swing.notch_in(self, range: Range, notch: F64) -> F64? {
+  proved require @free is :ranges(listed)
+    and any i in 0..listed.size { identical(listed[i], range) }
 
-  nearest = notch.clamp(listed[index].low.angle, listed[index].high.angle)
-  if nearest == notch { return notch }
-  if (nearest - notch).abs() > start_tolerance { return none }
-  (_, counted) = place_among(listed, notch) catch _ { return none }
-  if counted == nearest { counted } else { none }
+  claim identical(result, @reached(range, notch))
+  claim if result is some(angle) { range.has(angle) }
+
+  if range.has(notch) { return notch }
+  stop = if notch < range.low.angle { range.low.angle } else { range.high.angle }
+  if not (stop - notch).abs() <= start_tolerance { return none }
+  counted = @turn(0.0, start: notch) catch _ { return none }
+  proof standing_still(self, notch)
+  prove counted.angle == @counted_angle(notch)
+  if counted.angle == stop { stop } else { none }
 }
 
 // Returns which range an angle is in, and the angle as that range has it, which may differ by some
@@ -387,6 +412,32 @@ spec fn one_near(stop: F64, distance: F64, other: F64, other_distance: F64) -> F
   if distance <= 1e-9 { stop } else { other }
 }
 
+// The shape takes the nearer of the notches beside it, or else the other, or else stays.
+spec fn Swing.settled(self, end: F64, amount: F64, count: NotchCount) -> F64 {
+  if not end.is_finite() { return end }
+  (nearer, other) = beside(end, amount, count)
+  range = @range_with(end) else return nearer
+  @reached(range, nearer) else @reached(range, other) else end
+}
+
+// A notch is in a range's reach if it's in the range, or is beside a stop that it counts as.
+spec fn Swing.reached(self, range: Range, notch: F64) -> F64? {
+  if range.has(notch) { return notch }
+  stop = if notch < range.low.angle { range.low.angle } else { range.high.angle }
+  if (stop - notch).abs() <= 1e-9 and @counted_angle(notch) == stop { stop } else { none }
+}
+
+// The angle depends on nothing but which notch it is. Only a range with no notch is excused.
+spec fn Swing.is_settled(self, angle: F64, count: NotchCount) -> Bool {
+  range = @range_with(angle) else return is_notch(angle, count)
+  (any notch: F64 { is_notch(notch, count) and @stands_for(angle, notch) })
+    or every notch: F64 { not (is_notch(notch, count) and range.has(notch)) }
+}
+
+spec fn Swing.stands_for(self, angle: F64, notch: F64) -> Bool {
+  angle == @counted_angle(notch) and (angle == notch or (angle - notch).abs() <= 1e-9)
+}
+
 spec fn is_whole_turns_from(angle: F64, other: F64) -> Bool {
   is_near(angle, other)
     or is_near(angle, other + tau)
@@ -439,4 +490,36 @@ pub proof fn start_stays_near(found: Swing, start: F64) {
   prove not listed[0].has(below)
   stop_is_near(listed, below, above, stop)
   laps_add_up(rest, angle, stop)
+}
+
+// A shape ends in a notch, at the one angle that the notch has, unless its range has none.
+pub proof fn shape_ends_in_a_notch(found: Swing, amount: F64, count: Int, start: F64) {
+  require 1 <= count <= 1_000_000
+
+  claim if found.turn_to_notch(amount, count, start) returns turn {
+    found.is_settled(turn.angle, count)
+  }
+
+  if found.turn_to_notch(amount, count, start) returns turn
+      and found.turn(amount, start) returns plain {
+    settles_in_a_notch(found, plain.angle, amount, count, turn.angle)
+  }
+}
+
+// A shape that has settled stays where it is, if it's turned by 0 with the same notches.
+pub proof fn settled_shape_stays(found: Swing, amount: F64, count: Int, start: F64) {
+  require 1 <= count <= 1_000_000
+
+  claim if found.turn_to_notch(amount, count, start) returns turn {
+    found.turn_to_notch(0.0, count, turn.angle) returns again and is_full(again, turn.angle)
+  }
+
+  if found.turn_to_notch(amount, count, start) returns turn
+      and found.turn(amount, start) returns plain {
+    prove found.can_be_at(plain.angle) and found.can_be_at(turn.angle)
+    free_start_stays(found, turn.angle)
+    if found.turn(0.0, turn.angle) returns still {
+      settles_once(found, plain.angle, amount, count, still.angle)
+    }
+  }
 }

@@ -30,3 +30,14 @@ proof fn laps_add_up(rest: F64, angle: F64, stop: F64) {
 
   claim is_whole_turns_from(stop, rest)
 }
+
+proof fn standing_still(found: Swing, start: F64) {
+  require found.free is :ranges(_) and start.is_finite()
+
+  claim if found.turn(0.0, start) returns turn { turn.angle == found.counted_angle(start) }
+
+  from = found.counted_angle(start)
+  range = found.range_with(from) else return
+  prove range.has(from)
+  prove from + 0.0 == from
+}

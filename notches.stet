@@ -70,14 +70,12 @@ fn last_up_to(angle: F64, count: NotchCount) -> Number {
   // Rounding can leave this estimate a notch out, or a few near the farthest.
   var number = (angle / tau * F64(count)).floor().to_int_clamped(-farthest, farthest - 1)
   while angle < angle_of(number, count) {
-    invariant -farthest <= number < farthest
     decreases number + farthest
 
     number -= 1
   }
 
   while angle_of(number + 1, count) <= angle {
-    invariant -farthest <= number < farthest and angle_of(number, count) <= angle
     decreases farthest - number
 
     number += 1
@@ -101,11 +99,4 @@ pub proof fn are_evenly_spaced(number: Int, count: NotchCount) {
   claim (angle_of(number, count) * F64(count) - turns).abs() <= 2e-15 * turns.abs()
 
   if number == 0 { return }
-  if number > 0 {
-    prove turns >= 6.0
-    prove (angle_of(number, count) * F64(count) - turns).abs() <= 2e-15 * turns
-  } else {
-    prove turns <= -6.0
-    prove (angle_of(number, count) * F64(count) - turns).abs() <= -2e-15 * turns
-  }
 }

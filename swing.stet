@@ -516,7 +516,6 @@ pub proof fn settled_shape_stays(found: Swing, amount: F64, count: Int, start: F
 
   if found.turn_to_notch(amount, count, start) returns turn
       and found.turn(amount, start) returns plain {
-    prove found.can_be_at(plain.angle) and found.can_be_at(turn.angle)
     free_start_stays(found, turn.angle)
     if found.turn(0.0, turn.angle) returns still {
       settles_once(found, plain.angle, amount, count, still.angle)

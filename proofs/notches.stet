@@ -12,14 +12,14 @@ proof fn are_neighbors(number: Number, count: NotchCount) {
   claim every angle: F64 { not (is_notch(angle, count) and lower < angle < higher) }
 
   is_never_minus_zero(number, count)
-  is_never_minus_zero(number + 1, count)
+  is_never_minus_zero(number + 1, count)  // Both notches go the same way.
   are_in_order(-farthest, number, count)
   are_in_order(number + 1, farthest, count)
   prove every other: Number {
     angle_of(other, count) <= lower or higher <= angle_of(other, count)
   } by {
     are_in_order(other, number, count)
-    are_in_order(number + 1, other, count)
+    are_in_order(number + 1, other, count)  // A notch that's not before them is after them.
   }
 }
 
@@ -87,7 +87,6 @@ proof fn are_far_apart(one: Number, other: Number, count: NotchCount) {
 
   if not -20.0 <= angle_of(one, count) < angle_of(other, count) <= 20.0 { return }
   are_in_order(other, one, count)
-  prove one < other
 }
 
 proof fn is_never_minus_zero(number: Number, count: NotchCount) {

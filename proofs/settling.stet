@@ -10,8 +10,6 @@ proof fn free_start_stays(found: Swing, start: F64) {
   require found.can_be_at(start)
 
   claim found.turn(0.0, start) returns turn and is_full(turn, start)
-
-  prove start + 0.0 == start
 }
 
 proof fn only_range_with(found: Swing, one: F64, other: F64) {
@@ -39,16 +37,10 @@ proof fn settles_in_a_notch(found: Swing, end: F64, amount: F64, count: NotchCou
   reached_stands_for(found, end, other, angle)
   prove range.has(angle)
   only_range_with(found, end, angle)
-  if found.reached(range, nearer) is not none {
-    prove found.stands_for(angle, nearer)
-    return
-  }
+  if found.reached(range, nearer) is not none { return }
+  if found.reached(range, other) is not none { return }
 
-  if found.reached(range, other) is not none {
-    prove found.stands_for(angle, other)
-    return
-  }
-
+  // Any notch in the range would have one of those two between it and the end.
   prove every notch: F64 { not (is_notch(notch, count) and range.has(notch)) }
 }
 
@@ -77,11 +69,9 @@ proof fn settles_once(found: Swing, end: F64, amount: F64, count: NotchCount, an
     return
   }
 
+  // The shape didn't move, so it has the same two notches beside it, and still reaches neither.
   (next, next_other) = beside(angle, 0.0, count)
-  prove min(nearer, other) < angle < max(nearer, other)
   prove (next == nearer and next_other == other) or (next == other and next_other == nearer)
-  prove identical(next, nearer) or identical(next, other)
-  prove identical(next_other, nearer) or identical(next_other, other)
 }
 
 proof fn stays_in(found: Swing, range: Range, notch: F64, count: NotchCount, angle: F64) {

@@ -22,6 +22,23 @@ fn time(name: Str, shape: [Point], polygons: [List<Point>], gap: F64 = 0.0) {
   Console.print("{name}: {(Clock.monotonic() - start).ms()} ms, free {free}")
 }
 
+fn time_turns(name: Str, found: Swing) {
+  for notches in [none, some(12), some(1_000_000)] {
+    start = Clock.monotonic()
+    var angle = 0.0
+    for i in 0..1_000_000 {
+      amount = F64(i % 19 - 9) / 3.0
+      angle = match notches {
+        some(count) => found.turn_to_notch(amount, count, start: angle).angle
+        none => found.turn(amount, start: angle).angle
+      }
+    }
+
+    took = (Clock.monotonic() - start).ms()
+    Console.print("a million turns {name}, with {notches else 0} notches: {took} ms, to {angle}")
+  }
+}
+
 fn main() {
   arm = [Point(0, -1e-5), Point(10, 0), Point(0, 1e-5)]
   posts = List.filled_by(10_000, i => gear(around(origin, 5, i, 10_000), 1e-4, 1e-4, 4))
@@ -44,4 +61,8 @@ fn main() {
   time("meshed gears with a gap, of 500 corners each", driver, [driven], gap: 0.01)
   (small, large) = (gear(origin, 5, 10, 200), gear(origin, 6, 11, 200))
   time("gears on one axle with a gap, of 200 corners each", small, [large], gap: 0.01)
+
+  time_turns("in the open", Swing(arm, origin, []))
+  post = Obstacle { label: "post", corners: gear(Point(3, 4), 1, 1, 4) }
+  time_turns("beside a post", Swing(arm, origin, [post]))
 }

@@ -14,7 +14,7 @@
 7. A turn ends at a free angle in the range that it starts in. A start that counts as a stop never gets through that stop.
 8. A start that's more than 1e-9, and rounding, from every free angle is refused.
 9. Raising a gap never frees an angle, rounding aside. A gap of 0 is the same as none.
-10. Settling into a notch is part of a turn, so the rules above hold for it too.
+10. Settling into a notch never takes a shape out of its range, so rules 1, 2 and 7 hold for it too.
 11. On a given lap, a notch's angle is the very same number whichever turns led to it.
 12. A shape that has settled stays where it is, if it's turned by 0 with the same notches.
 

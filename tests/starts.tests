@@ -118,6 +118,56 @@ test "a closed door opens, and goes no further in, however its plan has been tur
   expect overlaps >= 100
 }
 
+// A door that opens clockwise, whose jamb is above it.
+
+const door = box(0, 0, 0.8, 0.04)
+const upper_jamb = box(0.5, 0.039999999999, 2, 1)
+
+fn runs(range: Range, low: F64, high: F64) -> Bool {
+  range.low.angle.is_near(low, 1e-14) and range.high.angle.is_near(high, 1e-14)
+}
+
+test "a door that's closed a little into its upper jamb has its range just below 0" {
+  found = swing_of(door, [upper_jamb])
+  [range] = ranges_of(found) else panic("there's one range")
+  expect runs(range, -5.387520513321721, -2e-12)
+  expect found.overlapping == [named(0, "a")]
+  expect found.turn(-1.0) == full(range.high.angle - 1.0)
+  expect found.turn(-1.0).angle.is_near(-1.000000000002, 1e-14)
+  expect found.turn(1.0) == stopped(range.high)
+  expect contacts_of(found.turn(1.0)) == ["corner 0 of a on edge 2 of the shape"]
+  expect found.first_stop(:clockwise) == range.low
+  expect found.turn(-1.0, start: -1.0) == full(-2.0)
+  expect found.turn(0.0, start: 5.0).angle.is_near(-1.283185307179586, 1e-14)
+}
+
+test "that door's notches are below 0 too" {
+  found = swing_of(door, [upper_jamb])
+  expect found.turn_to_notch(0.0, 12).angle.is_near(-2e-12, 1e-14)
+  expect found.turn_to_notch(-1.0, 12).angle.is_near(-1.047197551196598, 1e-14)
+}
+
+test "that door's range comes first, and the others keep their angles" {
+  found = swing_of(door, [upper_jamb, box(-1, -0.1, -0.5, 0.1)])
+  [first, second] = ranges_of(found) else panic("there are two ranges")
+  expect runs(first, -2.944197093739912, -2e-12)
+  expect runs(second, 0.895664793857865, 2.865669958156973)
+}
+
+test "a closed door opens clockwise, however its plan has been turned" {
+  angle = F64(each(0..360)).to_radians()
+  found = swing_of(turned(door, angle), [turned(box(0.5, 0.04, 2, 1), angle)])
+  expect found.turn(-1.0).angle.is_near(-1.0, 1e-9)
+}
+
+test "a range stays above 0 unless a start of 0 counts as its high stop" {
+  deep = swing_of(door, [box(0.5, 0.039, 2, 1)])
+  expect ranges_of(deep) is [range] and runs(range, 0.895664793857865, 6.281185149821441)
+  expect deep.turn(-1.0) fails :starts_in_overlap
+  lower = swing_of(door, [box(0.5, -1, 2, 1e-12)])
+  expect ranges_of(lower) is [range] and runs(range, 2e-12, 5.336563588217302)
+}
+
 // A slow model. It writes out every stop over several turns, and looks at the two beside a start.
 
 data Unrolled { at: F64, listed: F64, begins_overlap: Bool }

@@ -196,6 +196,11 @@ pub fn Swing.turn(self, amount: F64, start: F64 = 0.0) -> Turn fails Refused {
     @free is :everywhere or @range_with(result.angle) is not none
   }
 
+  // A turn from 0 that isn't stopped ends at its amount, and never a whole turn from it.
+  claim if succeeds and start == 0.0 and result.stopped_by.is_empty() {
+    is_near(result.angle, amount)
+  }
+
   // A turn that fits is made in full. Any other ends at the stop that it was heading for.
   claim if not (start + amount).is_finite() {
     fails :angle_not_finite

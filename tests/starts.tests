@@ -168,6 +168,33 @@ test "a range stays above 0 unless a start of 0 counts as its high stop" {
   expect ranges_of(lower) is [range] and runs(range, 2e-12, 5.336563588217302)
 }
 
+test "a turn from 0 that's accepted and isn't stopped ends at its amount, either way" {
+  var rng = random.new(u64(each(0..4))), below = 0, above = 0
+  for _ in 0..200 {
+    // The hairs lie around angle 0, from far too thin for floats to wider than a start's 1e-9.
+    width = [1e-20, 1e-15, 1e-12, 1e-9, 3e-9][rng.below(5)]
+    hairs = List.filled_by(rng.between(1, 3), _ => {
+      bottom = 4.0 * width * (rng.float() - 0.7)
+      box(2, bottom, 2.1, bottom + [width, 3e-9, 1.0][rng.below(3)] * (0.1 + rng.float()))
+    })
+
+    posts = List.filled_by(rng.below(3), _ => turned(box(2, 0, 3, 0.1), 1.0 + 4.0 * rng.float()))
+    side = [-1.0, 1.0][rng.below(2)]
+    mirrored = (hairs + posts).map(polygon => polygon.map(at => Point(at.x, side * at.y)))
+    found = swing_of(box(1, 0, 4, 1e-30), mirrored)
+    still = found.turn(0.0) catch _ { continue }
+    expect ranges_of(found)[0].has(still.angle)
+    if still.angle < 0.0 { below += 1 }
+    if still.angle > 0.0 { above += 1 }
+    for amount in [0.0, 0.1 * width, -0.1 * width, 7.0 * rng.float(), -7.0 * rng.float()] {
+      turn = found.turn(amount)
+      expect not turn.stopped_by.is_empty() or turn.angle.is_near(amount, 1e-9 + 1e-15)
+    }
+  }
+
+  expect below >= 10 and above >= 10
+}
+
 // A slow model. It writes out every stop over several turns, and looks at the two beside a start.
 
 data Unrolled { at: F64, listed: F64, begins_overlap: Bool }

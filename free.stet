@@ -42,8 +42,9 @@ pub data Stop { angle: F64, contacts: List<Contact> } where not contacts.is_empt
 pub data Range { low: Stop, high: Stop } where low.angle <= high.angle
 
 // The ranges are in rising order, and there may be none. If angle 0 is free, it's in the first,
-// whose low end is 0 or negative. Every other range lies between 0 and a full turn. From the first
-// one's low end to the last one's high end is less than a full turn.
+// whose low end is 0 or negative. If a start of 0 counts as a stop, that's listed near 0 and ends
+// the first range, which may then lie just below 0. Every other range lies between 0 and a full
+// turn. From the first one's low end to the last one's high end is less than a full turn.
 pub type Free = everywhere | ranges(List<Range>)
 
 // Where a turn ended. `stopped_by` is empty just if the whole turn was made.
@@ -62,10 +63,6 @@ pub spec fn are_apart(ranges: [Range]) -> Bool {
 
 pub spec fn has_zero(ranges: [Range]) -> Bool {
   ranges.size > 0 and ranges[0].low.angle <= 0.0 <= ranges[0].high.angle
-}
-
-pub spec fn end_in_first_turn(ranges: [Range]) -> Bool {
-  every range in ranges { 0.0 <= range.high.angle < tau }
 }
 
 // No angle in a range reaches any range again when it's moved by a whole turn, either way.

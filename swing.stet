@@ -23,7 +23,7 @@ import ./sweep/arcs { Arc }
 import ./sweep/events { Mark, Scene }
 import ./sweep/overlaps
 import ./sweep/ranges
-import ./sweep/seam { almost_tau }
+import ./sweep/seam { almost_tau, start_tolerance }
 import ./sweep/spans { Span, covers }
 
 // A coordinate means exactly the decimal that it prints as.
@@ -80,9 +80,6 @@ pub BadNotches is Shown {
   }
 }
 
-// A start that's in an overlap counts as a stop that's within this many radians of it.
-const start_tolerance = 1e-9
-
 // One shape's whole turn about one pivot.
 pub type Swing {
   pub readonly free: Free,
@@ -93,8 +90,8 @@ pub type Swing {
 }
   // The ranges are in rising order, and no angle is listed twice, even a whole turn apart.
   claim if @free is :ranges(listed) { free.are_apart(listed) and free.are_within_a_turn(listed) }
-  // Each ends from 0 to just before a full turn.
-  claim if @free is :ranges(listed) { free.end_in_first_turn(listed) }
+  // Each ends from 0 to just before a full turn, unless a start of 0 counts as a stop just below 0.
+  claim if @free is :ranges(listed) { seam.begin_at_zero(listed) }
   // Angle 0 is free, and is in the first range, just if neither list names an obstacle.
   claim (@overlapping.is_empty() and @too_close.is_empty()) == match @free {
     :everywhere => true
@@ -117,7 +114,9 @@ fn Swing.from_marks(scene: Scene, marks: [Mark]) -> Swing {
   claim if result.free is :ranges(listed) {
     any free_arcs: List<Arc> {
       are_free(free_arcs, scene, marks) and any rounded: List<Range> {
-        ranges.are_rounded(rounded, free_arcs, scene, marks) and seam.are_opened(listed, rounded)
+        ranges.are_rounded(rounded, free_arcs, scene, marks) and any opened: List<Range> {
+          seam.are_opened(opened, rounded) and seam.are_from_zero(listed, opened)
+        }
       }
     }
   }
@@ -135,7 +134,7 @@ fn Swing.from_marks(scene: Scene, marks: [Mark]) -> Swing {
   only_near = Set.of(at_start.map(cause => cause.obstacle)).difference(overlapped)
   Swing {
     free: if between is some(listed) {
-      :ranges(seam.opened(ranges.from_arcs(scene, marks, listed)))
+      :ranges(seam.from_zero(seam.opened(ranges.from_arcs(scene, marks, listed))))
     } else {
       :everywhere
     },
@@ -194,11 +193,6 @@ pub fn Swing.turn(self, amount: F64, start: F64 = 0.0) -> Turn fails Refused {
   // No turn ends at an angle that isn't free.
   claim if succeeds {
     @free is :everywhere or @range_with(result.angle) is not none
-  }
-
-  // A turn from 0 that isn't stopped ends at its amount, and never a whole turn from it.
-  claim if succeeds and start == 0.0 and result.stopped_by.is_empty() {
-    is_near(result.angle, amount)
   }
 
   // A turn that fits is made in full. Any other ends at the stop that it was heading for.
@@ -287,7 +281,7 @@ fn Swing.notch_in(self, range: Range, notch: F64) -> F64? {
 // Returns which range an angle is in, and the angle as that range has it, which may differ by some
 // whole turns. An angle that counts as a stop gets that stop's range and angle.
 fn place_among(listed: [Range], angle: F64) -> (Size, F64) fails Refused {
-  proved require free.are_apart(listed)
+  proved require free.are_apart(listed) and seam.begin_at_zero(listed)
 
   claim if succeeds { result.0 < listed.size and listed[result.0].has(result.1) }
 
@@ -308,7 +302,7 @@ fn place_among(listed: [Range], angle: F64) -> (Size, F64) fails Refused {
 // given on both sides of 0, a whole turn apart. Distances are measured through the overlap, so the
 // far end of a narrow range isn't near.
 fn only_stop_near(listed: [Range], below_zero: F64, angle: F64) -> (Size, F64)? {
-  proved require free.are_apart(listed)
+  proved require free.are_apart(listed) and seam.begin_at_zero(listed)
   proved require every range in listed { not range.has(angle) }
 
   claim match result {
@@ -319,6 +313,9 @@ fn only_stop_near(listed: [Range], below_zero: F64, angle: F64) -> (Size, F64)? 
   }
 
   if listed.is_empty() { return none }
+
+  // If the first range ends below 0, then 0 counts as that stop, and this start is nearer still.
+  if listed[0].high.angle < below_zero < 0.0 { return (0, listed[0].high.angle) }
   last = listed.size - 1
   (behind, past) = match listed.find_last_where(range => range.high.angle < angle) {
     some(index) => (index, angle - listed[index].high.angle)
@@ -397,11 +394,16 @@ spec fn Swing.counted_angle(self, start: F64) -> F64 {
   counted_stop(listed, min(rest, angle), max(rest, angle)) else angle
 }
 
-// The overlap is before the first range, between two, or after the last.
+// The start is between the first range and 0, before the first range, between two, or after the
+// last.
 spec fn counted_stop(listed: [Range], below_zero: F64, angle: F64) -> F64? {
   if listed.size == 0 { return none }
   (first, last) = (listed[0].low.angle, listed[listed.size - 1].high.angle)
-  if angle < first {
+  if listed[0].high.angle < below_zero < 0.0 {
+    (high, next) =
+      (listed[0].high.angle, if listed.size > 1 { listed[1].low.angle } else { first + tau })
+    one_near(high, below_zero - high, next, next - below_zero)
+  } else if angle < first {
     one_near(last, angle + (tau - last), first, first - angle)
   } else if angle <= last {
     high = (try listed.last_where(range => range.high.angle < angle)).high.angle
@@ -495,6 +497,21 @@ pub proof fn start_stays_near(found: Swing, start: F64) {
   prove not listed[0].has(below)
   stop_is_near(listed, below, above, stop)
   laps_add_up(rest, angle, stop)
+}
+
+// A turn from 0 that isn't stopped ends at its amount, and never a whole turn from it.
+pub proof fn turn_from_zero_ends_at_its_amount(found: Swing, amount: F64, start: F64) {
+  require start == 0.0
+
+  claim if found.turn(amount, start) returns turn and turn.stopped_by.is_empty() {
+    is_near(turn.angle, amount)
+  }
+
+  if found.free is :everywhere { return }
+  from = found.counted_angle(start)
+  range = found.range_with(from) else return
+  zero_stays_near(found, start)
+  if range.has(from + amount) { sum_is_near(from, amount) }
 }
 
 // A shape ends in a notch, at the one angle that the notch has, unless its range has none.

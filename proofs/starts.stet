@@ -13,11 +13,12 @@ spec fn is_beside(stop: F64, below: F64, above: F64) -> Bool {
   (stop < above and above - stop <= 1e-9)
     or (above < stop and stop - above <= 1e-9)
     or (below < stop and stop - below <= 1e-9)
+    or (stop < below and below - stop <= 1e-9)
     or (0.0 <= stop < tau and above + (tau - stop) <= 1e-9)
 }
 
 proof fn stop_is_near(listed: [Range], below: F64, above: F64, stop: F64) {
-  require free.end_in_first_turn(listed) and below < 0.0 <= above
+  require seam.begin_at_zero(listed) and below < 0.0 <= above
   require listed.size > 0 and not listed[0].has(below)
   require identical(counted_stop(listed, below, above), some(stop))
 
@@ -29,6 +30,29 @@ proof fn laps_add_up(rest: F64, angle: F64, stop: F64) {
   require is_beside(stop, min(rest, angle), max(rest, angle))
 
   claim is_whole_turns_from(stop, rest)
+}
+
+proof fn zero_stays_near(found: Swing, start: F64) {
+  require start == 0.0 and found.range_with(found.counted_angle(start)) is not none
+
+  claim found.counted_angle(start).abs() <= 1e-9
+
+  :ranges(listed) = found.free else return
+  if found.range_with(start) is not none { return }
+  prove start % tau == 0.0
+  prove other_side_of_zero(start % tau) == -almost_tau
+  prove not listed[0].has(start)
+  prove found.range_with(-almost_tau) is none
+  prove found.listed_angle(start) == -almost_tau
+  prove if counted_stop(listed, -almost_tau, start % tau) is some(stop) { stop.abs() <= 1e-9 }
+}
+
+proof fn sum_is_near(from: F64, amount: F64) {
+  require from.abs() <= 1e-9 and (from + amount).abs() <= 7.0
+
+  claim is_near(from + amount, amount)
+
+  prove amount.abs() <= 8.0
 }
 
 proof fn standing_still(found: Swing, start: F64) {

@@ -319,6 +319,11 @@ fn seen_from(pivot: Dot, points: [Point]) -> Polygon {
   points.map(point => Dot.of(point).minus(pivot))
 }
 
+fn with_last_first(stops: [Stop]) -> List<Stop> {
+  last = stops.last() else return []
+  [Stop { ..last, radians: last.radians - tau }] + stops[..stops.size - 1]
+}
+
 pub fn answer(shape: [Point], pivot_point: Point, obstacles: [Obstacle]) -> Answer {
   pivot = Dot.of(pivot_point)
   scene = Scene {
@@ -346,8 +351,12 @@ pub fn answer(shape: [Point], pivot_point: Point, obstacles: [Obstacle]) -> Answ
     if not is_free_after[i] { highs.push(scene.stop(angle, step)) }
   }
 
-  if is_free_after[angles.size - 1] and lows.pop() is some(last) {
-    lows.insert(0, Stop { ..last, radians: last.radians - tau })
+  if is_free_after[angles.size - 1] { lows = with_last_first(lows) }
+
+  // When a start of 0 counts as a stop, that's listed near 0, and its range comes first.
+  if highs.any(stop => tau - stop.radians <= 1e-9) and lows.all(stop => stop.radians > 1e-9) {
+    lows = with_last_first(lows)
+    highs = with_last_first(highs)
   }
 
   indexes = List.filled_by(pieces.size, i => i)

@@ -168,6 +168,14 @@ test "a range stays above 0 unless a start of 0 counts as its high stop" {
   expect ranges_of(lower) is [range] and runs(range, 2e-12, 5.336563588217302)
 }
 
+test "a start of 0 is accepted until the far side of its overlap is within 1e-9 too" {
+  // The hair's far side is at about this angle.
+  far = 1e-9 + 1e-16 * F64(each(-20..=20))
+  found = swing_of(box(1, -1e-30, 4, 0), [box(2, -1e-12, 2.1, 2.0 * far)])
+  if far > 1e-9 { expect found.turn(-1.0).angle.is_near(-1.0, 1e-12) }
+  if far < 1e-9 { expect found.turn(-1.0) fails :starts_in_overlap }
+}
+
 test "a turn from 0 that's accepted and isn't stopped ends at its amount, either way" {
   var rng = random.new(u64(each(0..4))), below = 0, above = 0
   for _ in 0..200 {

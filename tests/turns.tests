@@ -86,7 +86,7 @@ test "the slightest overlap is named, but the shape can turn out of it" {
   (obstacle, away) = each((box(2, -1, 3, 1e-300), 1.0), (box(2, 0.9999999999999999, 3, 2), -1.0))
   found = swing_of(box(0, 0, 4, 1), [obstacle])
   expect found.overlapping == [named(0, "a")]
-  expect outcome(found.turn(away)) == if away > 0.0 { "57.3" } else { "302.7" }
+  expect outcome(found.turn(away)) == if away > 0.0 { "57.3" } else { "-57.3" }
   expect found.turn(-away).stopped_by[0].label == "a"
   expect found.turn(-away).angle == found.turn(0.0).angle
 }

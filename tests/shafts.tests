@@ -1,6 +1,7 @@
 // A round shaft in a round bore, where every corner's circle meets nearly every opposing edge.
 
-import math { tau }
+import math { pi, tau }
+import random
 import swing { Obstacle, Point, Swing }
 import ../geometry/shapes { origin }
 import ./helpers { named, with_gaps }
@@ -41,4 +42,36 @@ test "a shaft that's the size of its bore fits only at 0, with every tie" {
   :ranges([range]) = found.free else panic("there's one range")
   expect range.low.angle == 0.0 and range.high.angle == 0.0
   expect range.low.contacts.size == 4 * corners and range.high.contacts.size == 4 * corners
+}
+
+type Fit = none_free | wobbles | spins
+
+// A test's limit on its steps is the limit on time here, and the answers come from trigonometry.
+test "any shaft in any bore is answered quickly, whether it's stuck, wobbles or spins" {
+  (fit, has_gap, seed) = (each(Fit.all), each(false, true), each(0..2))
+  var rng = random.new(u64(4 * Int(fit) + 2 * Int(u8(has_gap)) + seed))
+  (corners, radius) = (2 * rng.between(250, 400), 0.01 + 50.0 * rng.float())
+  half_pitch = pi / F64(corners)
+  gap = if has_gap { radius * (0.001 + 0.1 * rng.float()) } else { 0.0 }
+
+  // A corner of the shaft is the gap from a flat of the bore when it's this far from its middle.
+  from_middle = half_pitch * (0.1 + 0.8 * rng.float())
+  to_flat = gap + match fit {
+    :none_free => radius * (2.0 * half_pitch - from_middle).cos()
+    :wobbles => radius * from_middle.cos()
+    :spins => radius / from_middle.cos()
+  }
+
+  bore = to_flat / half_pitch.cos()
+  found = Swing(circle(radius, corners), origin, housing(bore, corners, gap, rim: 1.2 * bore))
+  expect found.too_close.size == if fit is :none_free and has_gap { 2 } else { 0 }
+  expect found.overlapping.size == if fit is :none_free and not has_gap { 2 } else { 0 }
+  expect (found.free is :everywhere) == (fit is :spins)
+  :ranges(ranges) = found.free else return
+  expect ranges.size == if fit is :wobbles { corners } else { 0 }
+  for i, range in ranges {
+    (middle, play) = (2.0 * half_pitch * F64(i), half_pitch - from_middle)
+    expect range.low.angle.is_near(middle - play, 1e-10)
+    expect range.high.angle.is_near(middle + play, 1e-10)
+  }
 }

@@ -1,0 +1,45 @@
+// Times round shafts in their bores, and exits with 1 if any takes 10 seconds.
+
+import math { tau }
+import swing { Obstacle, Point, Swing }
+
+fn circle(radius: F64, corners: Size) -> List<Point> {
+  List.filled_by(corners, i => {
+    angle = tau * F64(i) / F64(corners)
+    Point(radius * angle.cos(), radius * angle.sin())
+  })
+}
+
+// The shaft's radius is 10, and its housing is two half rings.
+fn time(corners: Size, bore: F64, gap: F64) -> Duration {
+  (inside, outside, half) = (circle(bore, corners), circle(12, corners), corners / 2)
+  upper = inside[..half + 1] + outside[..half + 1].reversed()
+  lower = inside[half..] + [inside[0], outside[0]] + outside[half..].reversed()
+  housing = [upper, lower].map(ring => Obstacle { label: "housing", corners: ring, gap })
+
+  start = Clock.monotonic()
+  found = Swing(circle(10, corners), Point(0, 0), housing)
+  took = Clock.monotonic() - start
+  free = if found.free is :ranges(ranges) { "in {ranges.size} ranges" } else { "everywhere" }
+  Console.print("{corners} corners, bore {bore}, gap {gap}: {took.ms()} ms, free {free}")
+  took
+}
+
+fn main() -> u8 {
+  scenes: List<(Size, F64, F64)> = [
+    (720, 10.5, 0.5),
+    (720, 10.5, 0.6),
+    (720, 10.5, 0.4999),
+    (720, 10.5, 0.49995),
+    (720, 10.0, 0.0),
+    (1440, 10.0, 0.0),
+    (1440, 10.00001, 0.0),
+    (1440, 10.0, 0.1),
+  ]
+
+  for (corners, bore, gap) in scenes {
+    if time(corners, bore, gap) >= 10s { return 1 }
+  }
+
+  0
+}

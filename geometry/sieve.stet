@@ -1,0 +1,106 @@
+// Finds the few pairs, among many, that block all the angles that any of them does.
+//
+// Each pair comes with a rough idea of the angles that it blocks. It's only dropped if every angle
+// that it may block is one that a kept pair surely does. So it adds nothing to what's blocked, and
+// has no part in any stop, or in any tie at one.
+
+// Rough angles are counted in ticks, so that adding them doesn't round.
+pub const ticks_per_radian = F64(1 << 56)
+pub const quarter_turn = 113_187_804_032_455_044
+pub const full_turn = 4 * quarter_turn
+
+pub type Ticks = Int where -8 * full_turn <= it <= 8 * full_turn
+pub type Slack = Int where 0 <= it <= full_turn
+
+// The angles from low up to high, on any lap. Either end may be off by the slack.
+pub data Estimate { low: Ticks, high: Ticks, slack: Slack }
+
+// Two edges, or a corner and an edge.
+pub type Parts = (Size, Size)
+
+// The ticks from start up to, but not including, end.
+data Stretch { start: Int, end: Int }
+
+// As much of an estimate as lies on one lap.
+data Piece { parts: Parts, sure: Stretch, possible: Stretch }
+
+// `blocked` is in order. It's worked out again each time that `kept` grows to `limit`.
+pub type Sieve { kept: List<Piece>, blocked: List<Stretch>, limit: Int }
+
+pub fn Sieve.new() -> Sieve { Sieve { kept: [], blocked: [], limit: 0 } }
+
+// A pair may be added many times, once for each run of angles that it blocks.
+pub fn Sieve.add(edit self, parts: Parts, estimate: Estimate) {
+  Estimate { low, high, slack } = estimate
+  if high + slack <= low - slack { return }
+  start = (low - slack).floor_mod(full_turn)
+  end = start + (high - low) + 2 * slack
+  for lap in [0, full_turn] {
+    piece = Piece {
+      parts,
+      sure: on_lap(start + 2 * slack - lap, end - 2 * slack - lap),
+      possible: on_lap(start - lap, end - lap),
+    }
+
+    if not is_covered(piece.possible, @blocked) { @kept.push(piece) }
+  }
+
+  if @kept.size >= @limit { @thin() }
+}
+
+fn on_lap(start: Int, end: Int) -> Stretch {
+  Stretch { start: max(start, 0), end: min(end, full_turn) }
+}
+
+// Whether every angle is known to be blocked, so that no other pair would be kept.
+pub fn Sieve.is_full(self) -> Bool { is_covered(on_lap(0, full_turn), @blocked) }
+
+pub fn Sieve.finish(take self) -> Set<Parts> {
+  @thin()
+  Set.of(@kept.map(piece => piece.parts))
+}
+
+fn Sieve.thin(edit self) {
+  (links, others) = chained(@kept.sorted_by(piece => piece.sure.start))
+  blocked = joined(links)
+  @kept = links + others.filter(piece => not is_covered(piece.possible, blocked))
+  @blocked = blocked
+  @limit = 2 * @kept.size + 16
+}
+
+// Returns a few pieces that surely block as much as all of them do, and then the others. The pieces
+// have to be in order of their starts.
+fn chained(pieces: [Piece]) -> (List<Piece>, List<Piece>) {
+  var links = List<Piece>(), others = List<Piece>()
+  for piece in pieces {
+    Stretch { start, end } = piece.sure
+    if end <= start or (links.last() is some(last) and end <= last.sure.end) {
+      others.push(piece)
+    } else if links.size >= 2 and start <= links[links.size - 2].sure.end {
+      others.push(replace(edit links[links.size - 1], piece))
+    } else {
+      links.push(piece)
+    }
+  }
+
+  (links, others)
+}
+
+fn joined(links: [Piece]) -> List<Stretch> {
+  var stretches = List<Stretch>()
+  for link in links {
+    if stretches.last() is some(last) and link.sure.start <= last.end {
+      stretches[stretches.size - 1].end = link.sure.end
+    } else {
+      stretches.push(link.sure)
+    }
+  }
+
+  stretches
+}
+
+fn is_covered(stretch: Stretch, blocked: [Stretch]) -> Bool {
+  if stretch.end <= stretch.start { return true }
+  before = blocked.partition_point(other => other.start <= stretch.start)
+  before > 0 and stretch.end <= blocked[before - 1].end
+}

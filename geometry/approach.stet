@@ -7,6 +7,7 @@ import ../exact/angle { Angle }
 import ../exact/grid { Length }
 import ../exact/position { Position }
 import ../free { Body }
+import ./candidates { Candidate, usual_crowd }
 import ./margin { Entry, Margin }
 import ./meeting { Direction }
 import ./outline { Outline }
@@ -27,8 +28,9 @@ pub fn Approach.blocks(self, direction: Direction) -> Bool {
 // The shape, with an obstacle whose gap isn't 0.
 pub data Spacing { shape: read Outline, obstacle: read Outline, gap: read Length }
 
-// Returns every approach in a full turn, or none if a corner is too close to an edge all the way.
-pub fn Spacing.approaches(self) -> List<Approach>? {
+// Returns every approach in a full turn that matters, or none if it finds a corner that's too close
+// to an edge all the way.
+pub fn Spacing.approaches(self, crowd: u32 = usual_crowd) -> List<Approach>? {
   claim if result is some(found) {
     every approach in found { @has(approach) }
   }
@@ -36,13 +38,11 @@ pub fn Spacing.approaches(self) -> List<Approach>? {
   var approaches = List<Approach>()
   for corner_of in Body.all {
     (own, other) = @outlines(corner_of)
-    for (edge, corners) in other.edges_near(own, @gap) {
+    for Candidate { corner, edge } in candidates.near(own, other, @gap, crowd) {
       around = @margin(other, edge)
-      for corner in corners {
-        entries = around.entries(own.edges[corner].start_radius)
-        if entries.is_empty() and around.has(own.edges[corner].start.at) { return none }
-        for entry in entries { approaches.push(Approach { corner_of, corner, edge, entry }) }
-      }
+      entries = around.entries(own.edges[corner].start_radius)
+      if entries.is_empty() and around.has(own.edges[corner].start.at) { return none }
+      for entry in entries { approaches.push(Approach { corner_of, corner, edge, entry }) }
     }
   }
 

@@ -230,7 +230,7 @@ pub fn Outline.nests_with(self, other: Outline) -> Bool {
 }
 
 // The radius of the corner that's farthest from the pivot.
-fn Outline.outer_radius(self) -> Integer {
+pub fn Outline.outer_radius(self) -> Integer {
   @edges[@corners_by_radius[@edges.size - 1]].start_radius
 }
 

@@ -1,9 +1,10 @@
-// Every touch and every approach in a full turn, in order of angle.
+// The touches and the approaches in a full turn, in order of angle.
 
 import ../exact/angle { Angle }
 import ../exact/grid { Grid, Length }
 import ../exact/rotation { Radians }
 import ../geometry/approach { Approach, Spacing }
+import ../geometry/candidates { usual_crowd }
 import ../geometry/meeting { Direction, Meeting }
 import ../geometry/outline { Outline }
 import ../geometry/touch { Pair, Touch, is_on }
@@ -61,10 +62,10 @@ pub fn Scene.rotation(self, event: Event) -> Angle {
 }
 
 // Returns the marks in counterclockwise order. The first is at angle 0, and only it may be empty.
-pub fn Scene.marks(self) -> List<Mark> {
+pub fn Scene.marks(self, crowd: u32 = usual_crowd) -> List<Mark> {
   claim @has_marks(result)
 
-  @in_order(@events())
+  @in_order(@events(crowd))
 }
 
 fn Scene.in_order(self, take events: List<Event>) -> List<Mark> {
@@ -94,7 +95,7 @@ fn Scene.in_order(self, take events: List<Event>) -> List<Mark> {
   marks
 }
 
-fn Scene.events(self) -> List<Event> {
+fn Scene.events(self, crowd: u32 = usual_crowd) -> List<Event> {
   claim @has_all(result)
 
   var events = List<Event>()
@@ -106,19 +107,20 @@ fn Scene.events(self) -> List<Event> {
       events.push(Event { obstacle, kind: :touch(touch, meeting), radians: rotation.radians() })
     }
 
-    if not @gaps[obstacle].units.is_zero() { events.append(@gap_events(obstacle)) }
+    if not @gaps[obstacle].units.is_zero() { events.append(@gap_events(obstacle, crowd)) }
   }
 
   events
 }
 
-fn Scene.gap_events(self, obstacle: Size) -> List<Event> {
+fn Scene.gap_events(self, obstacle: Size, crowd: u32) -> List<Event> {
   proved require obstacle < @obstacles.size
 
   claim @has_all(result)
 
   spacing = @spacing(obstacle)
-  found = spacing.approaches() else return [Event { obstacle, kind: :always_near, radians: 0.0 }]
+  found =
+    spacing.approaches(crowd) else return [Event { obstacle, kind: :always_near, radians: 0.0 }]
   found.map(near => {
     Event { obstacle, kind: :approach(near), radians: spacing.rotation(near).radians() }
   })

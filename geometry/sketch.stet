@@ -1,0 +1,181 @@
+// Rough copies of outlines, which quickly estimate the angles that two opposing parts block.
+//
+// A sketch has only what a turn needs: how far things are from the pivot, and in which direction.
+// In a close fit, two distances may differ by less than a float can show, so they're kept to 120
+// bits and only their difference is rounded. Angles are then nearly as good as floats can be.
+
+import big { Integer }
+import ../exact/grid { Length, Vector }
+import ../exact/rotation { radians_of }
+import ../exact/surd { Surd }
+import ./outline { Edge, Outline }
+import ./sieve { Estimate, Slack, full_turn, quarter_turn, ticks_per_radian }
+
+// The farthest corner of two outlines is 2^120 units from the pivot. Each length is cut to a whole
+// number of units, so a sum of up to three is off by less than `rounding`.
+const unit_bits = 120
+const longest = i128(1) << 122
+const rounding = 4
+
+type Units = i128 where -longest <= it <= longest
+type Bearing = Int where -2 * full_turn <= it <= 2 * full_turn
+type Direction = Int where -full_turn <= it <= full_turn
+
+// `farthest` is a squared radius, as in an outline.
+pub type Ruler { farthest: Integer }
+
+pub fn Ruler.new(one: Outline, other: Outline) -> Ruler {
+  (a, b) = (one.outer_radius(), other.outer_radius())
+  Ruler { farthest: if a.compare(b) > 0 { a } else { b } }
+}
+
+// Returns sqrt(square / divisor). Only a gap can be longer than `longest`, and that already takes
+// in both outlines.
+fn Ruler.root(self, square: Integer, divisor: Integer) -> Units {
+  scaled = square.shl(2 * unit_bits).div_rounded(divisor.mul(@farthest), :floor)
+    else panic("an outline and its edges have some size")
+  units = scaled.magnitude.sqrt().to_integer().to_i128() else return longest
+  Units.of(units) else longest
+}
+
+// Returns a product with an edge, divided by the edge's length.
+fn Ruler.per_length(self, product: Integer, along: Vector) -> Units {
+  size = @root(product.mul(product), along.dot(along))
+  if product.negative { -size } else { size }
+}
+
+pub type Gap { units: Units }
+
+pub fn Ruler.gap(self, gap: Length) -> Gap {
+  Gap { units: @root(gap.units.mul(gap.units), gap.scale.mul(gap.scale)) }
+}
+
+type Corner { radius: Units, direction: Direction }
+
+// An edge's line passes the pivot at `offset`, in the direction `normal`, which is to its right.
+// The edge runs along it from `from` to `to`, which are measured from that nearest point.
+type Line { normal: Direction, offset: Units, from: Units, to: Units }
+
+// An edge, with the corners at its ends.
+pub type Stroke { line: Line, start: Corner, end: Corner }
+
+// Returns a stroke for each of an outline's edges.
+pub fn Ruler.sketch(self, outline: Outline) -> List<Stroke> {
+  claim result.size == outline.edges.size
+
+  corners = outline.edges.map(edge => Corner {
+    radius: @root(edge.start_radius, Integer.from_int(1)),
+    direction: direction_of(edge.start.at),
+  })
+
+  List.filled_by(corners.size, i => {
+    Stroke {
+      line: @line(outline.edges[i]),
+      start: corners[i],
+      end: corners[(i + 1) % corners.size],
+    }
+  })
+}
+
+fn Ruler.line(self, edge: Edge) -> Line {
+  (at, along) = (edge.start.at, edge.along)
+  Line {
+    normal: direction_of(Vector { x: along.y, y: along.x.neg() }),
+    offset: @per_length(at.cross(along), along),
+    from: @per_length(at.dot(along), along),
+    to: @per_length(at.dot(along).add(along.dot(along)), along),
+  }
+}
+
+// Returns where the corner that starts one stroke is less than the gap from another. The angles are
+// the corner's own turn, and there are up to six runs of them, which may overlap.
+pub fn Stroke.too_near(self, edge: Stroke, gap: Gap) -> List<Estimate> {
+  var runs: List<Estimate> = [
+    @start.near_corner(edge.start, gap),
+    @start.near_corner(edge.end, gap),
+  ]
+  Line { normal, offset, from, to } = edge.line
+  behind = Line {
+    normal: normal + if normal < 0 { 2 * quarter_turn } else { -2 * quarter_turn },
+    offset: -offset,
+    from: -to,
+    to: -from,
+  }
+
+  for line in [edge.line, behind] { @start.beside(line, gap, edit runs) }
+  runs
+}
+
+fn Corner.near_corner(self, other: Corner, gap: Gap) -> Estimate {
+  // This is the law of cosines, as the tangent of half the angle.
+  (apart, across) = ((@radius - other.radius).abs(), @radius + other.radius)
+  if across + rounding < gap.units { return Estimate { low: 0, high: full_turn, slack: 0 } }
+  spread =
+    opening(gap.units - apart, across - gap.units, F64(gap.units + apart), F64(across + gap.units))
+  middle = other.direction - @direction
+  Estimate {
+    low: middle - spread,
+    high: middle + spread,
+    slack: slack_at(min(@radius, other.radius)),
+  }
+}
+
+// Adds the runs where a corner is within the gap of a line and between the edge's ends, on the half
+// of its circle that faces along the normal.
+fn Corner.beside(self, line: Line, gap: Gap, edit runs: List<Estimate>) {
+  if line.offset + gap.units < 0 { return }
+  (entered, passed) =
+    (beyond(line.offset - gap.units, @radius), beyond(line.offset + gap.units, @radius))
+  low = max(max(-entered, quarter_turn - beyond(line.from, @radius)), -quarter_turn)
+  high = min(min(entered, quarter_turn - beyond(line.to, @radius)), quarter_turn)
+  (middle, slack) = (line.normal - @direction, slack_at(@radius))
+  if passed < 0 {
+    runs.push(Estimate { low: middle + low, high: middle + high, slack })
+  } else {
+    runs.push(Estimate { low: middle + low, high: middle + min(high, -passed), slack })
+    runs.push(Estimate { low: middle + max(low, passed), high: middle + high, slack })
+  }
+}
+
+// Returns how far a circle runs beyond a line, each way from the line's normal.
+fn beyond(offset: i128, radius: Units) -> Bearing {
+  proved require -2 * longest <= offset <= 2 * longest
+
+  opening(radius - offset, radius + offset, 1.0, 1.0)
+}
+
+// Returns half the angle of a circle that lies in some region, given how far it reaches into that
+// and out of it. If it's clearly all outside or all inside, the result is too far past 0 or half a
+// turn for any slack to matter.
+fn opening(inside: i128, outside: i128, inside_weight: F64, outside_weight: F64) -> Bearing {
+  if inside < -rounding { return -2 * full_turn }
+  if outside < -rounding { return 2 * full_turn }
+  sine = (F64(max(inside, 0)) * inside_weight).sqrt()
+  cosine = (F64(max(outside, 0)) * outside_weight).sqrt()
+  2 * ticks_of(cosine, sine)
+}
+
+// An estimate's end is the sum of two directions and up to two openings. With an arctangent that's
+// good to two floats, those are off by less than 4.6e-15 in all. Cutting the lengths moves a cosine
+// by at most 20 / radius, and so an opening by at most 11 / sqrt(radius).
+fn slack_at(radius: Units) -> Slack {
+  ((5e-15 + 32.0 / F64(radius).sqrt()) * ticks_per_radian).to_int(0, full_turn) else full_turn
+}
+
+// The pivot itself has no direction, and its slack is a full turn.
+fn direction_of(vector: Vector) -> Direction {
+  size = vector.x.abs().add(vector.y.abs()).add_int(1)
+  (x, y) = (share(vector.x, size), share(vector.y, size))
+  if vector.y.negative { -ticks_of(x, y) } else { ticks_of(x, y) }
+}
+
+fn share(whole: Integer, size: Integer) -> F64 {
+  Surd { whole, factor: Integer.from_int(0), radicand: Integer.from_int(0) }.divide_to_float(size)
+}
+
+// Returns the angle between the x axis and a point, whichever side it's on.
+fn ticks_of(x: F64, y: F64) -> Int {
+  claim 0 <= result <= full_turn
+
+  (radians_of(x, y, false) * ticks_per_radian).to_int_clamped(0, full_turn)
+}

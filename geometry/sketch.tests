@@ -1,0 +1,59 @@
+import math { tau }
+import random { Rng }
+import ../exact/grid { Grid, Point }
+import ./approach { Spacing }
+import ./polygon
+import ./shapes { origin }
+
+// With half its slack, which shows that there's room to spare.
+fn Estimate.has(self, radians: F64, slacks: Int) -> Bool {
+  tick = (radians * ticks_per_radian).to_int() else panic("it's an angle")
+  margin = slacks * @slack / 2
+  (tick - @low + margin).floor_mod(full_turn) <= @high - @low + 2 * margin
+}
+
+// An exact angle where blocking begins or ends is one that may be blocked, and isn't sure to be.
+fn is_at_an_end(radians: F64, runs: [Estimate]) -> Bool {
+  runs.any(run => run.has(radians, 1)) and not runs.any(run => run.has(radians, -1))
+}
+
+// Its corners are small whole numbers, or close to a circle, or of wildly different sizes.
+fn random_triangle(edit rng: Rng, kind: Int) -> List<Point> {
+  from = tau * rng.float()
+  List.filled_by(3, _ => {
+    if kind == 0 {
+      return Point(F64(rng.between(-3, 3)), F64(rng.between(-3, 3)))
+    }
+
+    angle = from + [1e-7, 1e-3, tau][rng.below(3)] * rng.float()
+    radius = if kind == 1 { 1.0 } else { [1e-40, 1e-17, 1e-3, 1.0, 2.0][rng.below(5)] }
+    Point(radius * angle.cos(), radius * angle.sin())
+  })
+}
+
+fn outline_of(points: [Point], units: Grid) -> Outline { Outline(polygon.vertices(points, units)) }
+
+test "every approach is at the end of an estimate" {
+  kind = each(0..3)
+  var rng = random.new(u64(kind)), count = 0
+  for _ in 0..200 {
+    (one, other) = (random_triangle(edit rng, kind), random_triangle(edit rng, kind))
+    units = Grid(origin, one + other)
+    (shape, obstacle) = (outline_of(one, units), outline_of(other, units)) catch _ { continue }
+    gap = units.measure([1e-40, 1e-16, 1e-3, 0.5, 1.0, 2.0][rng.below(6)])
+    (spacing, ruler) = (Spacing { shape, obstacle, gap }, Ruler(shape, obstacle))
+    for near in spacing.approaches(u32.max_value()) else [] {
+      (own, opposing) = spacing.outlines(near.corner_of)
+      runs =
+        ruler.sketch(own)[near.corner].too_near(ruler.sketch(opposing)[near.edge], ruler.gap(gap))
+      turn = spacing.rotation(near)
+      expect is_at_an_end(
+        if near.corner_of is :shape { turn.radians() } else { -turn.radians() },
+        runs,
+      )
+      count += 1
+    }
+  }
+
+  expect count >= 500
+}

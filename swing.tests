@@ -52,7 +52,7 @@ test "sifting changes no answer for a shaft in a bore" {
   var rng = random.new(u64(each(0..5))), saved = 0
   for _ in 0..30 {
     (half, places) = (rng.between(2, 8), [1, 6, 15][rng.below(3)])
-    gap = [0.5, 1e-3, 1e-15][rng.below(3)]
+    gap = [0.0, 0.0, 0.5, 1e-3, 1e-15][rng.below(5)]
 
     // The bore is from the shaft's own size to where the shaft just spins.
     spins = (10.0 + gap) / (tau / F64(4 * half)).cos()

@@ -6,9 +6,10 @@
 // every pair that takes part at an angle that isn't blocked.
 
 import ../exact/grid { Length }
+import ./meeting { Meeting }
 import ./outline { Outline }
-import ./sieve { Sieve }
-import ./sketch { Ruler }
+import ./sieve { Parts, Sieve }
+import ./sketch { Ruler, Stroke }
 
 // Pairs are crowded if there are at least this many for each edge of the two outlines. With fewer,
 // sketching the outlines could cost more than it saves.
@@ -17,14 +18,93 @@ pub const usual_crowd = 4
 // One outline's corner, and the other's edge.
 pub data Candidate { corner: Size, edge: Size }
 
+// Each body's corners, with the other's edges that they may touch. If they were sifted, `followed`
+// has the shape's and the obstacle's edges whose touches are all among them.
+pub data Touching { of_shape: List<Candidate>, of_obstacle: List<Candidate>, followed: Set<Parts>? }
+
+pub fn touching(shape: Outline, obstacle: Outline, crowd: u32) -> Touching {
+  claim result.is_in(shape, obstacle)
+
+  (by_shape, by_obstacle) = (obstacle.edges_met_by(shape), shape.edges_met_by(obstacle))
+  if not is_crowded(count(by_shape) + count(by_obstacle), shape, obstacle, crowd) {
+    return Touching { of_shape: listed(by_shape), of_obstacle: listed(by_obstacle), followed: none }
+  }
+
+  // If two edges ever meet, the far end of one of them is in the other's reach.
+  ruler = Ruler(shape, obstacle)
+  (moving, fixed) = (ruler.sketch(shape), ruler.sketch(obstacle))
+  var sieve = Sieve()
+  for (edge, reaching) in by_shape {
+    if sieve.is_full() { break }
+    for own in farthest_at(reaching, moving) {
+      for run in moving[own].crossings(fixed[edge]) { sieve.add((own, edge), run) }
+    }
+  }
+
+  for (edge, reaching) in by_obstacle {
+    if sieve.is_full() { break }
+    for own in farthest_at(reaching, fixed) {
+      for run in moving[edge].crossings(fixed[own]) { sieve.add((edge, own), run) }
+    }
+  }
+
+  followed = sieve.finish()
+  Touching {
+    of_shape: ends_on(followed.keys(), shape, obstacle),
+    of_obstacle: ends_on(followed.keys().map(((one, other)) => (other, one)), obstacle, shape),
+    followed,
+  }
+}
+
+// Returns the pairs of edges at a meeting that aren't followed.
+pub fn Touching.sifted_out(self, met: Meeting) -> List<Parts> {
+  followed = @followed else return []
+  met.ray_pairs()
+    .map(((moving, fixed)) => (moving.edge, fixed.edge))
+    .filter(edges => not followed.has(edges))
+}
+
+// Returns the edges whose far ends are among the corners.
+fn farthest_at(corners: [Size], strokes: [Stroke]) -> List<Size> {
+  proved require every corner in corners { corner < strokes.size }
+
+  claim every edge in result { edge < strokes.size }
+
+  var edges = List<Size>()
+  for corner in corners {
+    previous = (corner - 1).floor_mod(strokes.size)
+    if strokes[corner].is_farthest_at_start() { edges.push(corner) }
+    if strokes[previous].is_farthest_at_end() { edges.push(previous) }
+  }
+
+  edges
+}
+
+// Returns the candidates for an end of own's edge to touch the other's edge, for each such pair. A
+// corner goes with the edge that it starts, so that takes the other's next edge too.
+fn ends_on(pairs: [Parts], own: Outline, other: Outline) -> List<Candidate> {
+  proved require every pair in pairs { pair.0 < own.edges.size and pair.1 < other.edges.size }
+
+  claim are_in(result, own, other)
+
+  var found = Set<Candidate>()
+  for (one, opposing) in pairs {
+    for corner in [one, (one + 1) % own.edges.size] {
+      for edge in [opposing, (opposing + 1) % other.edges.size] {
+        found.add(Candidate { corner, edge })
+      }
+    }
+  }
+
+  found.keys()
+}
+
 // Returns own's corners, with the other's edges that they may come within the gap of.
 pub fn near(own: Outline, other: Outline, gap: Length, crowd: u32) -> List<Candidate> {
   claim are_in(result, own, other)
 
   in_reach = other.edges_near(own, gap)
-  if not is_crowded(in_reach.sum(near => near.1.size), own, other, crowd) {
-    return listed(in_reach)
-  }
+  if not is_crowded(count(in_reach), own, other, crowd) { return listed(in_reach) }
 
   ruler = Ruler(own, other)
   (corners, edges, width) = (ruler.sketch(own), ruler.sketch(other), ruler.gap(gap))
@@ -43,11 +123,17 @@ fn is_crowded(pairs: Int, one: Outline, other: Outline, crowd: u32) -> Bool {
   pairs / (one.edges.size + other.edges.size) >= crowd
 }
 
+fn count(in_reach: [(Size, [Size])]) -> Int { in_reach.sum(pair => pair.1.size) }
+
 fn listed(in_reach: [(Size, [Size])]) -> List<Candidate> {
   in_reach.flat_map(((edge, corners)) => corners.map(corner => Candidate { corner, edge }))
 }
 
 // The claims' own terms.
+
+pub spec fn Touching.is_in(self, shape: Outline, obstacle: Outline) -> Bool {
+  are_in(@of_shape, shape, obstacle) and are_in(@of_obstacle, obstacle, shape)
+}
 
 pub spec fn are_in(candidates: [Candidate], own: Outline, other: Outline) -> Bool {
   every one in candidates { one.corner < own.edges.size and one.edge < other.edges.size }

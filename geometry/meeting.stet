@@ -41,6 +41,17 @@ pub fn Meeting.blocks(self, direction: Direction) -> Bool {
   })
 }
 
+// Returns each of the shape's rays with each of the obstacle's.
+pub fn Meeting.ray_pairs(self) -> [(Ray, Ray); 4] {
+  (moving, fixed) = (@shape, @obstacle)
+  [
+    (moving.first, fixed.first),
+    (moving.first, fixed.last),
+    (moving.last, fixed.first),
+    (moving.last, fixed.last),
+  ]
+}
+
 // Whether the rays' edges cross each other after the least counterclockwise turn.
 pub fn will_cross(moving: Ray, fixed: Ray) -> Bool {
   claim moving.bearing == fixed.bearing

@@ -133,21 +133,32 @@ pub fn Outline.new(ring: [Vertex]) -> Outline {
   }
 }
 
-// Returns each corner of other, with each spot where its circle meets this outline. A corner on
-// the pivot has no circle, and is left out.
-pub fn Outline.spots_met_by(self, other: Outline) -> List<(Size, Spot)> {
-  claim every pair in result { @is_met(pair.1, other, pair.0) }
+// Returns each spot where a circle meets an edge, or the corner that starts it. A corner on the
+// pivot has no circle, and gets none.
+pub fn Outline.spots_on(self, index: Size, radius: Integer) -> List<Spot> {
+  proved require index < @edges.size
 
-  var found = List<(Size, Spot)>()
+  claim every spot in result { @has_spot(spot, radius) }
+
+  if radius.is_zero() or radius.compare(@reaches[index].near) < 0 { return [] }
+  edge = @edges[index]
+  prove edge.line_meets(radius)
+  var spots = List<Spot>()
+  if radius == edge.start_radius { spots.push(:corner(index)) }
+  for heading in edge.headings_at(radius) { spots.push(:edge(index, heading)) }
+  spots
+}
+
+// Returns each edge that the circles of other's corners meet, with those corners.
+pub fn Outline.edges_met_by(self, other: Outline) -> List<(Size, [Size])> {
+  claim every met in result {
+    met.0 < @edges.size and every corner in met.1 { corner < other.edges.size }
+  }
+
+  var found = List<(Size, [Size])>()
   for index in @runs.edges_where(run => not other.corners_in(run).is_empty()) {
-    edge = @edges[index]
-    for corner in other.corners_in(@reaches[index]) {
-      radius = other.edges[corner].start_radius
-      prove edge.line_meets(radius)
-      if radius.is_zero() { continue }
-      if radius == edge.start_radius { found.push((corner, :corner(index))) }
-      for heading in edge.headings_at(radius) { found.push((corner, :edge(index, heading))) }
-    }
+    corners = other.corners_in(@reaches[index])
+    if not corners.is_empty() { found.push((index, corners)) }
   }
 
   found
@@ -179,7 +190,8 @@ fn Outline.corners_in(self, reach: Reach) -> [Size] {
   rest[..rest.partition_point(i => @edges[i].start_radius.compare(reach.far) <= 0)]
 }
 
-// Returns the edge's heading wherever a circle in its reach meets it between its ends.
+// Returns the edge's heading wherever a circle meets it between its ends. The circle mustn't fall
+// short of its reach.
 fn Edge.headings_at(self, radius: Integer) -> List<Heading> {
   if @dips() and @discriminant(radius).is_zero() {
     return [if @moment().negative { :clockwise } else { :counterclockwise }]

@@ -7,7 +7,7 @@
 import big { Integer }
 import ../exact/grid { Length, Vector }
 import ../exact/rotation { radians_of }
-import ../exact/surd { Surd }
+import ../exact/surd { Sign, Surd }
 import ./outline { Edge, Outline }
 import ./sieve { Estimate, Slack, full_turn, quarter_turn, ticks_per_radian }
 
@@ -18,7 +18,7 @@ const longest = i128(1) << 122
 const rounding = 4
 
 type Units = i128 where -longest <= it <= longest
-type Bearing = Int where -2 * full_turn <= it <= 2 * full_turn
+type Spread = Int where -2 * full_turn <= it <= 2 * full_turn
 type Direction = Int where -full_turn <= it <= full_turn
 
 // `farthest` is a squared radius, as in an outline.
@@ -56,8 +56,13 @@ type Corner { radius: Units, direction: Direction }
 // The edge runs along it from `from` to `to`, which are measured from that nearest point.
 type Line { normal: Direction, offset: Units, from: Units, to: Units }
 
-// An edge, with the corners at its ends.
-pub type Stroke { line: Line, start: Corner, end: Corner }
+// A part of an edge that only gets farther from the pivot. Its far end is the angle `spread` from
+// the line's normal, on this side.
+type Leg { far: Units, spread: Spread, side: Sign }
+
+// An edge, with the corners at its ends. Its legs begin at its least radius, `near`. It has two if
+// it dips, and otherwise one.
+pub type Stroke { line: Line, start: Corner, end: Corner, near: Units, legs: List<Leg> }
 
 // Returns a stroke for each of an outline's edges.
 pub fn Ruler.sketch(self, outline: Outline) -> List<Stroke> {
@@ -68,13 +73,23 @@ pub fn Ruler.sketch(self, outline: Outline) -> List<Stroke> {
     direction: direction_of(edge.start.at),
   })
 
-  List.filled_by(corners.size, i => {
-    Stroke {
-      line: @line(outline.edges[i]),
-      start: corners[i],
-      end: corners[(i + 1) % corners.size],
-    }
-  })
+  List.filled_by(
+    corners.size,
+    i => @stroke(outline.edges[i], corners[i], corners[(i + 1) % corners.size]),
+  )
+}
+
+fn Ruler.stroke(self, edge: Edge, start: Corner, end: Corner) -> Stroke {
+  line = @line(edge)
+  near = if edge.dips() { line.offset.abs() } else { min(start.radius, end.radius) }
+  var legs = List<Leg>()
+  if edge.from_start is :inward { legs.push(line.leg(start, -1)) }
+  if edge.from_end is :inward { legs.push(line.leg(end, 1)) }
+  Stroke { line, start, end, near, legs }
+}
+
+fn Line.leg(self, end: Corner, side: Sign) -> Leg {
+  Leg { far: end.radius, spread: beyond(@offset, end.radius), side }
 }
 
 fn Ruler.line(self, edge: Edge) -> Line {
@@ -85,6 +100,38 @@ fn Ruler.line(self, edge: Edge) -> Line {
     from: @per_length(at.dot(along), along),
     to: @per_length(at.dot(along).add(along.dot(along)), along),
   }
+}
+
+// Whether an end of this stroke is as far from the pivot as any of it.
+pub fn Stroke.is_farthest_at_start(self) -> Bool { @start.radius >= @end.radius }
+pub fn Stroke.is_farthest_at_end(self) -> Bool { @end.radius >= @start.radius }
+
+// Returns where one stroke meets another as it turns. The two cross all through each run, and only
+// touch at the runs' ends.
+//
+// For each circle that meets two legs, one angle brings them together on it. That angle only rises
+// or only falls as the circle grows, so the least and the greatest circle give the run's ends.
+pub fn Stroke.crossings(self, fixed: Stroke) -> List<Estimate> {
+  near = max(@near, fixed.near)
+  (own_near, fixed_near) = (beyond(@line.offset, near), beyond(fixed.line.offset, near))
+  (between, slack) = (fixed.line.normal - @line.normal, slack_at(near))
+  var runs = List<Estimate>()
+  for leg in @legs {
+    for other in fixed.legs {
+      if near > min(leg.far, other.far) { continue }
+      (own_far, fixed_far) = if leg.far < other.far {
+        (leg.spread, beyond(fixed.line.offset, leg.far))
+      } else {
+        (beyond(@line.offset, other.far), other.spread)
+      }
+
+      one = between + other.side * fixed_near - leg.side * own_near
+      two = between + other.side * fixed_far - leg.side * own_far
+      runs.push(Estimate { low: min(one, two), high: max(one, two), slack })
+    }
+  }
+
+  runs
 }
 
 // Returns where the corner that starts one stroke is less than the gap from another. The angles are
@@ -138,7 +185,7 @@ fn Corner.beside(self, line: Line, gap: Gap, edit runs: List<Estimate>) {
 }
 
 // Returns how far a circle runs beyond a line, each way from the line's normal.
-fn beyond(offset: i128, radius: Units) -> Bearing {
+fn beyond(offset: i128, radius: Units) -> Spread {
   proved require -2 * longest <= offset <= 2 * longest
 
   opening(radius - offset, radius + offset, 1.0, 1.0)
@@ -147,7 +194,7 @@ fn beyond(offset: i128, radius: Units) -> Bearing {
 // Returns half the angle of a circle that lies in some region, given how far it reaches into that
 // and out of it. If it's clearly all outside or all inside, the result is too far past 0 or half a
 // turn for any slack to matter.
-fn opening(inside: i128, outside: i128, inside_weight: F64, outside_weight: F64) -> Bearing {
+fn opening(inside: i128, outside: i128, inside_weight: F64, outside_weight: F64) -> Spread {
   if inside < -rounding { return -2 * full_turn }
   if outside < -rounding { return 2 * full_turn }
   sine = (F64(max(inside, 0)) * inside_weight).sqrt()

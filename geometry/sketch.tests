@@ -2,8 +2,10 @@ import math { tau }
 import random { Rng }
 import ../exact/grid { Grid, Point }
 import ./approach { Spacing }
+import ./candidates
 import ./polygon
 import ./shapes { origin }
+import ./touch { Pair }
 
 // With half its slack, which shows that there's room to spare.
 fn Estimate.has(self, radians: F64, slacks: Int) -> Bool {
@@ -32,6 +34,28 @@ fn random_triangle(edit rng: Rng, kind: Int) -> List<Point> {
 }
 
 fn outline_of(points: [Point], units: Grid) -> Outline { Outline(polygon.vertices(points, units)) }
+
+test "every touch is at the end of an estimate, for each pair of edges that it's on" {
+  kind = each(0..3)
+  var rng = random.new(u64(kind)), count = 0
+  for _ in 0..200 {
+    (one, other) = (random_triangle(edit rng, kind), random_triangle(edit rng, kind))
+    units = Grid(origin, one + other)
+    (shape, obstacle) = (outline_of(one, units), outline_of(other, units)) catch _ { continue }
+    (pair, ruler) = (Pair { shape, obstacle }, Ruler(shape, obstacle))
+    (moving, fixed) = (ruler.sketch(shape), ruler.sketch(obstacle))
+    for touch in pair.touches(candidates.touching(shape, obstacle, u32.max_value())) {
+      turn = pair.rotation(touch)
+      for (own, opposing) in pair.meeting(touch, turn).ray_pairs() {
+        expect is_at_an_end(turn.radians(), moving[own.edge].crossings(fixed[opposing.edge]))
+      }
+
+      count += 1
+    }
+  }
+
+  expect count >= 500
+}
 
 test "every approach is at the end of an estimate" {
   kind = each(0..3)

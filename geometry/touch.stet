@@ -3,6 +3,7 @@
 import ../exact/grid { Vector }
 import ../exact/rotation { Rotation }
 import ../exact/surd { Sign }
+import ./candidates { Candidate, Touching }
 import ./meeting { Meeting, Ray, Wedge, inside_circle }
 import ./outline { Heading, Location, Outline, Spot, opposite }
 
@@ -12,19 +13,25 @@ pub data Touch { shape: Spot, obstacle: Spot }
 // The shape, with one of the obstacles.
 pub data Pair { shape: read Outline, obstacle: read Outline }
 
-// Returns every touch in a full turn, once.
-pub fn Pair.touches(self) -> List<Touch> {
+// Returns every touch that the candidates have in a full turn, once.
+pub fn Pair.touches(self, chosen: Touching) -> List<Touch> {
+  proved require chosen.is_in(@shape, @obstacle)
+
   claim every touch in result { @has(touch) }
 
   var touches = List<Touch>()
-  for (corner, spot) in @obstacle.spots_met_by(@shape) {
-    touches.push(Touch { shape: :corner(corner), obstacle: spot })
+  for Candidate { corner, edge } in chosen.of_shape {
+    for spot in @obstacle.spots_on(edge, @shape.edges[corner].start_radius) {
+      touches.push(Touch { shape: :corner(corner), obstacle: spot })
+    }
   }
 
   // As the shape sees it, the obstacle's corners move in circles too.
-  for (corner, spot) in @shape.spots_met_by(@obstacle) {
-    if spot is :edge(_, _) {
-      touches.push(Touch { shape: spot, obstacle: :corner(corner) })
+  for Candidate { corner, edge } in chosen.of_obstacle {
+    for spot in @shape.spots_on(edge, @obstacle.edges[corner].start_radius) {
+      if spot is :edge(_, _) {
+        touches.push(Touch { shape: spot, obstacle: :corner(corner) })
+      }
     }
   }
 

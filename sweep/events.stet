@@ -25,7 +25,9 @@ pub data Scene {
 // place it has one event, at angle 0.
 pub type Kind = touch(Touch, Meeting) | approach(Approach) | always_near
 
-pub data Event { obstacle: Size, kind: Kind, radians: Radians }
+// `sifted_out` has the shape's and the obstacle's edges that meet here, but whose other touches may
+// be missing. Their crossing mustn't be followed, since nothing might end it.
+pub data Event { obstacle: Size, kind: Kind, radians: Radians, sifted_out: List<(Size, Size)> = [] }
 
 // Whether the least turn would begin an overlap here, or bring a corner too close.
 pub fn Event.blocks(self, direction: Direction) -> Bool {
@@ -101,10 +103,16 @@ fn Scene.events(self, crowd: u32 = usual_crowd) -> List<Event> {
   var events = List<Event>()
   for obstacle in 0..@obstacles.size {
     pair = @pair(obstacle)
-    for touch in pair.touches() {
+    chosen = candidates.touching(pair.shape, pair.obstacle, crowd)
+    for touch in pair.touches(chosen) {
       rotation = pair.rotation(touch)
       meeting = pair.meeting(touch, rotation)
-      events.push(Event { obstacle, kind: :touch(touch, meeting), radians: rotation.radians() })
+      events.push(Event {
+        obstacle,
+        kind: :touch(touch, meeting),
+        radians: rotation.radians(),
+        sifted_out: chosen.sifted_out(meeting),
+      })
     }
 
     if not @gaps[obstacle].units.is_zero() { events.append(@gap_events(obstacle, crowd)) }

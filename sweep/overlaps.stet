@@ -8,12 +8,15 @@
 // overlap just if the wedges at some touch do. That overlap lasts until the two next touch.
 //
 // A corner is too close to an edge from one of their approaches to the next.
+//
+// Where pairs were sifted, a touch is only missing if two edges that were kept cross at its angle.
+// So the touch at which an overlap ends is always there.
 
 part proofs/overlaps
 
 import ../free { Body }
 import ../geometry/approach { Approach }
-import ../geometry/meeting { Meeting, Ray, Wedge, will_cross }
+import ../geometry/meeting { Ray, Wedge, will_cross }
 import ./events { Event, Mark, Scene }
 import ./spans { Span }
 
@@ -145,7 +148,7 @@ fn ended_by(mark: Mark) -> List<Cause> {
     match event.kind {
       :touch(_, met) => {
         causes.push(Cause { obstacle: event.obstacle, reason: :wedges })
-        for (moving, fixed) in ray_pairs(met) { causes.push(crossing(event, moving, fixed)) }
+        for (moving, fixed) in met.ray_pairs() { causes.push(crossing(event, moving, fixed)) }
       }
       :approach(near) => causes.push(nearness(event, near))
       :always_near => causes.push(Cause { obstacle: event.obstacle, reason: :always_near })
@@ -179,8 +182,10 @@ fn begun_by(mark: Mark) -> List<Cause> {
           causes.push(Cause { obstacle: event.obstacle, reason: :wedges })
         }
 
-        for (moving, fixed) in ray_pairs(met) {
-          if will_cross(moving, fixed) { causes.push(crossing(event, moving, fixed)) }
+        for (moving, fixed) in met.ray_pairs() {
+          if will_cross(moving, fixed) and not event.sifted_out.has((moving.edge, fixed.edge)) {
+            causes.push(crossing(event, moving, fixed))
+          }
         }
       }
       :approach(near) => if near.blocks(:counterclockwise) { causes.push(nearness(event, near)) }
@@ -214,16 +219,6 @@ fn crossing(event: Event, moving: Ray, fixed: Ray) -> Cause {
 
 fn nearness(event: Event, near: Approach) -> Cause {
   Cause { obstacle: event.obstacle, reason: :near(near.corner_of, near.corner, near.edge) }
-}
-
-fn ray_pairs(met: Meeting) -> [(Ray, Ray); 4] {
-  (moving, fixed) = (met.shape, met.obstacle)
-  [
-    (moving.first, fixed.first),
-    (moving.first, fixed.last),
-    (moving.last, fixed.first),
-    (moving.last, fixed.last),
-  ]
 }
 
 fn always_overlapping(scene: Scene, marks: [Mark]) -> List<Size> {
@@ -302,6 +297,7 @@ spec fn begins(event: Event, cause: Cause) -> Bool {
   event.obstacle == cause.obstacle and match cause.reason {
     :wedges => event.kind is :touch(_, met) and met.overlaps()
     :crossing(moving, fixed) => event.kind is :touch(_, met)
+      and not event.sifted_out.has((moving, fixed))
       and ((met.shape.first.edge == moving
           and will_cross_edge(met.shape.first, met.obstacle, fixed))
         or (met.shape.last.edge == moving and will_cross_edge(met.shape.last, met.obstacle, fixed)))

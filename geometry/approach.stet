@@ -11,6 +11,7 @@ import ./candidates { Candidate, usual_crowd }
 import ./margin { Entry, Margin }
 import ./meeting { Direction }
 import ./outline { Outline }
+import ./sieve { Estimate }
 
 // A corner and an opposing edge are exactly the gap apart, and a turn brings them closer.
 pub data Approach { corner_of: Body, corner: Size, edge: Size, entry: Entry }
@@ -29,8 +30,12 @@ pub fn Approach.blocks(self, direction: Direction) -> Bool {
 pub data Spacing { shape: read Outline, obstacle: read Outline, gap: read Length }
 
 // Returns every approach in a full turn that matters, or none if it finds a corner that's too close
-// to an edge all the way.
-pub fn Spacing.approaches(self, crowd: u32 = usual_crowd) -> List<Approach>? {
+// to an edge all the way. Those may be left out that are at angles where the two surely overlap.
+pub fn Spacing.approaches(
+  self,
+  overlapped: [Estimate] = [],
+  crowd: u32 = usual_crowd,
+) -> List<Approach>? {
   claim if result is some(found) {
     every approach in found { @has(approach) }
   }
@@ -38,7 +43,8 @@ pub fn Spacing.approaches(self, crowd: u32 = usual_crowd) -> List<Approach>? {
   var approaches = List<Approach>()
   for corner_of in Body.all {
     (own, other) = @outlines(corner_of)
-    for Candidate { corner, edge } in candidates.near(own, other, @gap, crowd) {
+    as_seen = overlapped.map(run => if corner_of is :shape { run } else { run.mirrored() })
+    for Candidate { corner, edge } in candidates.near(own, other, @gap, as_seen, crowd) {
       around = @margin(other, edge)
       entries = around.entries(own.edges[corner].start_radius)
       if entries.is_empty() and around.has(own.edges[corner].start.at) { return none }

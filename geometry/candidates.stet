@@ -8,7 +8,7 @@
 import ../exact/grid { Length }
 import ./meeting { Meeting }
 import ./outline { Outline }
-import ./sieve { Parts, Sieve }
+import ./sieve { Estimate, Parts, Sieve }
 import ./sketch { Ruler, Stroke }
 
 // Pairs are crowded if there are at least this many for each edge of the two outlines. With fewer,
@@ -18,16 +18,22 @@ pub const usual_crowd = 4
 // One outline's corner, and the other's edge.
 pub data Candidate { corner: Size, edge: Size }
 
-// Each body's corners, with the other's edges that they may touch. If they were sifted, `followed`
-// has the shape's and the obstacle's edges whose touches are all among them.
-pub data Touching { of_shape: List<Candidate>, of_obstacle: List<Candidate>, followed: Set<Parts>? }
+pub data Touching {
+  // Each body's corners, with the other's edges that they may touch.
+  of_shape: List<Candidate>,
+  of_obstacle: List<Candidate>,
+  // If they were sifted, these are the shape's and the obstacle's edges whose touches are all kept,
+  followed: Set<Parts>? = none,
+  // and the angles at which some of those surely cross.
+  overlapped: List<Estimate> = [],
+}
 
 pub fn touching(shape: Outline, obstacle: Outline, crowd: u32) -> Touching {
   claim result.is_in(shape, obstacle)
 
   (by_shape, by_obstacle) = (obstacle.edges_met_by(shape), shape.edges_met_by(obstacle))
   if not is_crowded(count(by_shape) + count(by_obstacle), shape, obstacle, crowd) {
-    return Touching { of_shape: listed(by_shape), of_obstacle: listed(by_obstacle), followed: none }
+    return Touching { of_shape: listed(by_shape), of_obstacle: listed(by_obstacle) }
   }
 
   // If two edges ever meet, the far end of one of them is in the other's reach.
@@ -48,11 +54,12 @@ pub fn touching(shape: Outline, obstacle: Outline, crowd: u32) -> Touching {
     }
   }
 
-  followed = sieve.finish()
+  (followed, overlapped) = sieve.finish()
   Touching {
     of_shape: ends_on(followed.keys(), shape, obstacle),
     of_obstacle: ends_on(followed.keys().map(((one, other)) => (other, one)), obstacle, shape),
     followed,
+    overlapped,
   }
 }
 
@@ -99,8 +106,15 @@ fn ends_on(pairs: [Parts], own: Outline, other: Outline) -> List<Candidate> {
   found.keys()
 }
 
-// Returns own's corners, with the other's edges that they may come within the gap of.
-pub fn near(own: Outline, other: Outline, gap: Length, crowd: u32) -> List<Candidate> {
+// Returns own's corners, with the other's edges that they may come within the gap of. Being too
+// close adds nothing at the angles of own's turn where the two are known to overlap.
+pub fn near(
+  own: Outline,
+  other: Outline,
+  gap: Length,
+  overlapped: [Estimate],
+  crowd: u32,
+) -> List<Candidate> {
   claim are_in(result, own, other)
 
   in_reach = other.edges_near(own, gap)
@@ -109,6 +123,7 @@ pub fn near(own: Outline, other: Outline, gap: Length, crowd: u32) -> List<Candi
   ruler = Ruler(own, other)
   (corners, edges, width) = (ruler.sketch(own), ruler.sketch(other), ruler.gap(gap))
   var sieve = Sieve()
+  for run in overlapped { sieve.add(none, run) }
   for (edge, reaching) in in_reach {
     if sieve.is_full() { break }
     for corner in reaching {
@@ -116,7 +131,7 @@ pub fn near(own: Outline, other: Outline, gap: Length, crowd: u32) -> List<Candi
     }
   }
 
-  sieve.finish().keys().map(((corner, edge)) => Candidate { corner, edge })
+  sieve.finish().0.keys().map(((corner, edge)) => Candidate { corner, edge })
 }
 
 fn is_crowded(pairs: Int, one: Outline, other: Outline, crowd: u32) -> Bool {

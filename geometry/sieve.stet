@@ -15,22 +15,27 @@ pub type Slack = Int where 0 <= it <= full_turn
 // The angles from low up to high, on any lap. Either end may be off by the slack.
 pub data Estimate { low: Ticks, high: Ticks, slack: Slack }
 
+pub fn Estimate.mirrored(self) -> Estimate { Estimate { low: -@high, high: -@low, slack: @slack } }
+
 // Two edges, or a corner and an edge.
 pub type Parts = (Size, Size)
 
+type Tick = Int where 0 <= it <= full_turn
+
 // The ticks from start up to, but not including, end.
-data Stretch { start: Int, end: Int }
+data Stretch { start: Tick, end: Tick }
 
 // As much of an estimate as lies on one lap.
-data Piece { parts: Parts, sure: Stretch, possible: Stretch }
+data Piece { parts: Parts?, sure: Stretch, possible: Stretch }
 
 // `blocked` is in order. It's worked out again each time that `kept` grows to `limit`.
 pub type Sieve { kept: List<Piece>, blocked: List<Stretch>, limit: Int }
 
 pub fn Sieve.new() -> Sieve { Sieve { kept: [], blocked: [], limit: 0 } }
 
-// A pair may be added many times, once for each run of angles that it blocks.
-pub fn Sieve.add(edit self, parts: Parts, estimate: Estimate) {
+// A pair may be added many times, once for each run of angles that it blocks. A run with no pair is
+// one that something else is known to block.
+pub fn Sieve.add(edit self, parts: Parts?, estimate: Estimate) {
   Estimate { low, high, slack } = estimate
   if high + slack <= low - slack { return }
   start = (low - slack).floor_mod(full_turn)
@@ -49,15 +54,19 @@ pub fn Sieve.add(edit self, parts: Parts, estimate: Estimate) {
 }
 
 fn on_lap(start: Int, end: Int) -> Stretch {
-  Stretch { start: max(start, 0), end: min(end, full_turn) }
+  Stretch { start: start.clamp(0, full_turn), end: end.clamp(0, full_turn) }
 }
 
 // Whether every angle is known to be blocked, so that no other pair would be kept.
 pub fn Sieve.is_full(self) -> Bool { is_covered(on_lap(0, full_turn), @blocked) }
 
-pub fn Sieve.finish(take self) -> Set<Parts> {
+// Returns the pairs that are kept, and the runs that are surely blocked.
+pub fn Sieve.finish(take self) -> (Set<Parts>, List<Estimate>) {
   @thin()
-  Set.of(@kept.map(piece => piece.parts))
+  (
+    Set.of(@kept.filter_map(piece => piece.parts)),
+    @blocked.map(run => Estimate { low: run.start, high: run.end, slack: 0 }),
+  )
 }
 
 fn Sieve.thin(edit self) {

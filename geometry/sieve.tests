@@ -10,7 +10,7 @@ fn in_steps(low: Int, high: Int, slack: Int) -> Estimate {
 fn kept_of(estimates: [Estimate]) -> List<Int> {
   var sieve = Sieve()
   for i, estimate in estimates { sieve.add((i, 0), estimate) }
-  sieve.finish().keys().map(parts => Int(parts.0)).sorted()
+  sieve.finish().0.keys().map(parts => Int(parts.0)).sorted()
 }
 
 test "a pair is dropped if others surely block all that it may" {
@@ -26,6 +26,14 @@ test "pairs that may tie at an end are all kept, and so is one that may block no
 test "angles are the same on every lap" {
   laps = 16 * each(-2..=2)
   expect kept_of([in_steps(-3, 3, 0), in_steps(15 + laps, 17 + laps, 1)]) == [0]
+}
+
+test "a pair is dropped if something else is known to block all that it may" {
+  var sieve = Sieve()
+  sieve.add(none, in_steps(2, 6, 0))
+  sieve.add((0, 0), in_steps(3, 5, 1))
+  sieve.add((1, 0), in_steps(4, 8, 1))
+  expect sieve.finish() == (Set.of([(Size(1), Size(0))]), [in_steps(2, 7, 0)])
 }
 
 test "a sieve is full once every angle is surely blocked" {

@@ -66,7 +66,7 @@ test "every approach is at the end of an estimate" {
     (shape, obstacle) = (outline_of(one, units), outline_of(other, units)) catch _ { continue }
     gap = units.measure([1e-40, 1e-16, 1e-3, 0.5, 1.0, 2.0][rng.below(6)])
     (spacing, ruler) = (Spacing { shape, obstacle, gap }, Ruler(shape, obstacle))
-    for near in spacing.approaches(u32.max_value()) else [] {
+    for near in spacing.approaches(crowd: u32.max_value()) else [] {
       (own, opposing) = spacing.outlines(near.corner_of)
       runs =
         ruler.sketch(own)[near.corner].too_near(ruler.sketch(opposing)[near.edge], ruler.gap(gap))

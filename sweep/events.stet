@@ -7,6 +7,7 @@ import ../geometry/approach { Approach, Spacing }
 import ../geometry/candidates { usual_crowd }
 import ../geometry/meeting { Direction, Meeting }
 import ../geometry/outline { Outline }
+import ../geometry/sieve { Estimate }
 import ../geometry/touch { Pair, Touch, is_on }
 
 // An angle's float is off by far less than this. Events that are farther apart are put in order by
@@ -115,20 +116,22 @@ fn Scene.events(self, crowd: u32 = usual_crowd) -> List<Event> {
       })
     }
 
-    if not @gaps[obstacle].units.is_zero() { events.append(@gap_events(obstacle, crowd)) }
+    if not @gaps[obstacle].units.is_zero() {
+      events.append(@gap_events(obstacle, chosen.overlapped, crowd))
+    }
   }
 
   events
 }
 
-fn Scene.gap_events(self, obstacle: Size, crowd: u32) -> List<Event> {
+fn Scene.gap_events(self, obstacle: Size, overlapped: [Estimate], crowd: u32) -> List<Event> {
   proved require obstacle < @obstacles.size
 
   claim @has_all(result)
 
   spacing = @spacing(obstacle)
-  found =
-    spacing.approaches(crowd) else return [Event { obstacle, kind: :always_near, radians: 0.0 }]
+  found = spacing.approaches(overlapped, crowd)
+    else return [Event { obstacle, kind: :always_near, radians: 0.0 }]
   found.map(near => {
     Event { obstacle, kind: :approach(near), radians: spacing.rotation(near).radians() }
   })

@@ -44,6 +44,11 @@ test "a shaft that's the size of its bore fits only at 0, with every tie" {
   expect range.low.contacts.size == 4 * corners and range.high.contacts.size == 4 * corners
 }
 
+test "a shaft that's the size of its bore is too close to it, however small the gap" {
+  found = Swing(circle(10, 360), origin, housing(10, 360, each(1e-4, 1e-9, 1e-20)))
+  expect found.free == :ranges([]) and found.too_close.size == 2
+}
+
 type Fit = none_free | wobbles | spins
 
 // The answers come from trigonometry. Working out every pair exactly would run far past the limit.

@@ -36,6 +36,7 @@ fn main() -> u8 {
     (1440, 10.00001, 0.0),
     (1440, 10.0, 0.1),
     (180, 10.0, 0.001),
+    (180, 10.5001, 0.5),
   ]
 
   for (corners, bore, gap) in scenes {

@@ -17,6 +17,8 @@ const unit_bits = 120
 const longest = i128(1) << 122
 const rounding = 4
 
+const half_turn = 2 * quarter_turn
+
 type Units = i128 where -longest <= it <= longest
 type Spread = Int where -2 * full_turn <= it <= 2 * full_turn
 type Direction = Int where -full_turn <= it <= full_turn
@@ -52,8 +54,8 @@ pub fn Ruler.gap(self, gap: Length) -> Gap {
 
 type Corner { radius: Units, direction: Direction }
 
-// An edge's line passes the pivot at `offset`, in the direction `normal`, which is to its right.
-// The edge runs along it from `from` to `to`, which are measured from that nearest point.
+// An edge's line passes the pivot at `offset`, in the direction `normal`. The edge lies along it
+// from `from` to `to`, which are measured from that nearest point, to the normal's left.
 type Line { normal: Direction, offset: Units, from: Units, to: Units }
 
 // A part of an edge that only gets farther from the pivot. Its far end is the angle `spread` from
@@ -80,11 +82,13 @@ pub fn Ruler.sketch(self, outline: Outline) -> List<Stroke> {
 }
 
 fn Ruler.stroke(self, edge: Edge, start: Corner, end: Corner) -> Stroke {
-  line = @line(edge)
-  near = if edge.dips() { line.offset.abs() } else { min(start.radius, end.radius) }
+  // Facing the line keeps spreads small where it's nearly tangent, and so their rounding too.
+  as_given = @line(edge)
+  (line, onward) = if as_given.offset < 0 { (as_given.reversed(), -1) } else { (as_given, 1) }
+  near = if edge.dips() { line.offset } else { min(start.radius, end.radius) }
   var legs = List<Leg>()
-  if edge.from_start is :inward { legs.push(line.leg(start, -1)) }
-  if edge.from_end is :inward { legs.push(line.leg(end, 1)) }
+  if edge.from_start is :inward { legs.push(line.leg(start, -onward)) }
+  if edge.from_end is :inward { legs.push(line.leg(end, onward)) }
   Stroke { line, start, end, near, legs }
 }
 
@@ -102,6 +106,16 @@ fn Ruler.line(self, edge: Edge) -> Line {
   }
 }
 
+// Returns the same line, with the opposite normal.
+fn Line.reversed(self) -> Line {
+  Line {
+    normal: @normal + if @normal < 0 { half_turn } else { -half_turn },
+    offset: -@offset,
+    from: -@to,
+    to: -@from,
+  }
+}
+
 // Whether an end of this stroke is as far from the pivot as any of it.
 pub fn Stroke.is_farthest_at_start(self) -> Bool { @start.radius >= @end.radius }
 pub fn Stroke.is_farthest_at_end(self) -> Bool { @end.radius >= @start.radius }
@@ -114,7 +128,7 @@ pub fn Stroke.is_farthest_at_end(self) -> Bool { @end.radius >= @start.radius }
 pub fn Stroke.crossings(self, fixed: Stroke) -> List<Estimate> {
   near = max(@near, fixed.near)
   (own_near, fixed_near) = (beyond(@line.offset, near), beyond(fixed.line.offset, near))
-  (between, slack) = (fixed.line.normal - @line.normal, slack_at(near))
+  between = fixed.line.normal - @line.normal
   var runs = List<Estimate>()
   for leg in @legs {
     for other in fixed.legs {
@@ -127,6 +141,7 @@ pub fn Stroke.crossings(self, fixed: Stroke) -> List<Estimate> {
 
       one = between + other.side * fixed_near - leg.side * own_near
       two = between + other.side * fixed_far - leg.side * own_far
+      slack = slack_at(near, own_far.abs() + fixed_far.abs())
       runs.push(Estimate { low: min(one, two), high: max(one, two), slack })
     }
   }
@@ -141,15 +156,7 @@ pub fn Stroke.too_near(self, edge: Stroke, gap: Gap) -> List<Estimate> {
     @start.near_corner(edge.start, gap),
     @start.near_corner(edge.end, gap),
   ]
-  Line { normal, offset, from, to } = edge.line
-  behind = Line {
-    normal: normal + if normal < 0 { 2 * quarter_turn } else { -2 * quarter_turn },
-    offset: -offset,
-    from: -to,
-    to: -from,
-  }
-
-  for line in [edge.line, behind] { @start.beside(line, gap, edit runs) }
+  for line in [edge.line, edge.line.reversed()] { @start.beside(line, gap, edit runs) }
   runs
 }
 
@@ -159,12 +166,7 @@ fn Corner.near_corner(self, other: Corner, gap: Gap) -> Estimate {
   if across + rounding < gap.units { return Estimate { low: 0, high: full_turn, slack: 0 } }
   spread =
     opening(gap.units - apart, across - gap.units, F64(gap.units + apart), F64(across + gap.units))
-  middle = other.direction - @direction
-  Estimate {
-    low: middle - spread,
-    high: middle + spread,
-    slack: slack_at(min(@radius, other.radius)),
-  }
+  around(other.direction - @direction, -spread, spread, min(@radius, other.radius))
 }
 
 // Adds the runs where a corner is within the gap of a line and between the edge's ends, on the half
@@ -173,15 +175,31 @@ fn Corner.beside(self, line: Line, gap: Gap, edit runs: List<Estimate>) {
   if line.offset + gap.units < 0 { return }
   (entered, passed) =
     (beyond(line.offset - gap.units, @radius), beyond(line.offset + gap.units, @radius))
-  low = max(max(-entered, quarter_turn - beyond(line.from, @radius)), -quarter_turn)
-  high = min(min(entered, quarter_turn - beyond(line.to, @radius)), quarter_turn)
-  (middle, slack) = (line.normal - @direction, slack_at(@radius))
+  low = max(-entered, level_with(line.from, @radius))
+  high = min(entered, level_with(line.to, @radius))
+  middle = line.normal - @direction
   if passed < 0 {
-    runs.push(Estimate { low: middle + low, high: middle + high, slack })
+    runs.push(around(middle, low, high, @radius))
   } else {
-    runs.push(Estimate { low: middle + low, high: middle + min(high, -passed), slack })
-    runs.push(Estimate { low: middle + max(low, passed), high: middle + high, slack })
+    runs.push(around(middle, low, min(high, -passed), @radius))
+    runs.push(around(middle, max(low, passed), high, @radius))
   }
+}
+
+fn around(middle: Spread, low: Spread, high: Spread, radius: Units) -> Estimate {
+  Estimate {
+    low: middle + low,
+    high: middle + high,
+    slack: slack_at(radius, max(low.abs(), high.abs())),
+  }
+}
+
+// Returns the angle from a line's normal at which a circle is level with a point along the line, or
+// a quarter turn if it doesn't get that far.
+fn level_with(along: Units, radius: Units) -> Spread {
+  size = along.abs()
+  angle = ticks_of((F64(max(radius - size, 0)) * F64(radius + size)).sqrt(), F64(size))
+  if along < 0 { -angle } else { angle }
 }
 
 // Returns how far a circle runs beyond a line, each way from the line's normal.
@@ -202,27 +220,31 @@ fn opening(inside: i128, outside: i128, inside_weight: F64, outside_weight: F64)
   2 * ticks_of(cosine, sine)
 }
 
-// An estimate's end is the sum of two directions and up to two openings. With an arctangent that's
-// good to two floats, those are off by less than 4.6e-15 in all. Cutting the lengths moves a cosine
-// by at most 20 / radius, and so an opening by at most 11 / sqrt(radius).
-fn slack_at(radius: Units) -> Slack {
-  ((5e-15 + 32.0 / F64(radius).sqrt()) * ticks_per_radian).to_int(0, full_turn) else full_turn
+// An estimate's end is the sum of two directions and one or two spreads, and std's arctangent is
+// good to two floats. So a direction is off by less than 4e-16, and a spread by less than 1.1e-15
+// of itself and two ticks. Cutting the lengths also moves a cosine by up to 20 / radius, and so a
+// spread by up to 11 / sqrt(radius). On the pivot, that makes the slack a full turn.
+fn slack_at(radius: Units, spreads: Int) -> Slack {
+  radians = 1e-15 + 32.0 / F64(radius).sqrt()
+  (radians * ticks_per_radian + 1.5e-15 * F64(spreads)).to_int(0, full_turn) else full_turn
 }
 
-// The pivot itself has no direction, and its slack is a full turn.
+// This measures from the nearest axis, since a small angle has a small rounding.
 fn direction_of(vector: Vector) -> Direction {
   size = vector.x.abs().add(vector.y.abs()).add_int(1)
-  (x, y) = (share(vector.x, size), share(vector.y, size))
-  if vector.y.negative { -ticks_of(x, y) } else { ticks_of(x, y) }
+  (x, y) = (share(vector.x.abs(), size), share(vector.y.abs(), size))
+  from_axis = if x < y { quarter_turn - ticks_of(y, x) } else { ticks_of(x, y) }
+  angle = if vector.x.negative { half_turn - from_axis } else { from_axis }
+  if vector.y.negative { -angle } else { angle }
 }
 
 fn share(whole: Integer, size: Integer) -> F64 {
   Surd { whole, factor: Integer.from_int(0), radicand: Integer.from_int(0) }.divide_to_float(size)
 }
 
-// Returns the angle between the x axis and a point, whichever side it's on.
+// Returns the angle from the x axis to a point with no negative coordinate.
 fn ticks_of(x: F64, y: F64) -> Int {
-  claim 0 <= result <= full_turn
+  claim 0 <= result <= quarter_turn
 
-  (radians_of(x, y, false) * ticks_per_radian).to_int_clamped(0, full_turn)
+  (radians_of(x, y, false) * ticks_per_radian).to_int_clamped(0, quarter_turn)
 }

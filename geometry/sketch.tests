@@ -1,22 +1,50 @@
 import math { tau }
 import random { Rng }
+import ../exact/angle { Angle }
 import ../exact/grid { Grid, Point }
+import ../exact/position { Position }
 import ./approach { Spacing }
 import ./candidates
 import ./polygon
 import ./shapes { origin }
 import ./touch { Pair }
 
-// With half its slack, which shows that there's room to spare.
-fn Estimate.has(self, radians: F64, slacks: Int) -> Bool {
-  tick = (radians * ticks_per_radian).to_int() else panic("it's an angle")
+// Returns an angle in ticks, to the nearest one. A float is too rough for that, so this turns the
+// angle back by its float, with a sine and a cosine that are good to 100 bits, and adds what's
+// left.
+fn ticks_in(angle: Angle) -> Int {
+  rough = (angle.radians() * ticks_per_radian).to_int() else panic("it's an angle")
+  one = Integer.from_int(1).shl(120)
+  var sum = Vector.zero(), term = Vector { x: one, y: Integer.from_int(0) }
+  for n in 1..70 {
+    sum = Vector { x: sum.x.add(term.x), y: sum.y.add(term.y) }
+    term = Vector { x: scaled(term.y, rough, n), y: scaled(term.x, -rough, n) }
+  }
+
+  turn = match angle {
+    :simple(at) => Position.with_root(at.whole, at.factor, at.radicand, at.length)
+    :nested(at) => at
+  }
+
+  rest = turn.times(sum).y().divide_to_float(turn.divisor.mul(one))
+  rough + ((rest * ticks_per_radian).round().to_int() else panic("it's small"))
+}
+
+fn scaled(number: Integer, ticks: Int, divisor: Int) -> Integer {
+  number.mul_int(ticks).shr(56).div_rounded(Integer.from_int(divisor), :floor)
+    else panic("it's not 0")
+}
+
+// This allows just half the slack, which shows that there's room to spare.
+fn Estimate.has(self, tick: Int, slacks: Int) -> Bool {
   margin = slacks * @slack / 2
   (tick - @low + margin).floor_mod(full_turn) <= @high - @low + 2 * margin
 }
 
 // An exact angle where blocking begins or ends is one that may be blocked, and isn't sure to be.
-fn is_at_an_end(radians: F64, runs: [Estimate]) -> Bool {
-  runs.any(run => run.has(radians, 1)) and not runs.any(run => run.has(radians, -1))
+fn is_at_an_end(angle: Angle, runs: [Estimate]) -> Bool {
+  tick = ticks_in(angle)
+  runs.any(run => run.has(tick, 1)) and not runs.any(run => run.has(tick, -1))
 }
 
 // Its corners are small whole numbers, or close to a circle, or of wildly different sizes.
@@ -47,7 +75,7 @@ test "every touch is at the end of an estimate, for each pair of edges that it's
     for touch in pair.touches(candidates.touching(shape, obstacle, u32.max_value())) {
       turn = pair.rotation(touch)
       for (own, opposing) in pair.meeting(touch, turn).ray_pairs() {
-        expect is_at_an_end(turn.radians(), moving[own.edge].crossings(fixed[opposing.edge]))
+        expect is_at_an_end(:simple(turn), moving[own.edge].crossings(fixed[opposing.edge]))
       }
 
       count += 1
@@ -71,10 +99,7 @@ test "every approach is at the end of an estimate" {
       runs =
         ruler.sketch(own)[near.corner].too_near(ruler.sketch(opposing)[near.edge], ruler.gap(gap))
       turn = spacing.rotation(near)
-      expect is_at_an_end(
-        if near.corner_of is :shape { turn.radians() } else { -turn.radians() },
-        runs,
-      )
+      expect is_at_an_end(if near.corner_of is :shape { turn } else { turn.inverse() }, runs)
       count += 1
     }
   }

@@ -41,6 +41,8 @@ pub fn touching(shape: Outline, obstacle: Outline, crowd: u32) -> Touching {
   (moving, fixed) = (ruler.sketch(shape), ruler.sketch(obstacle))
   var sieve = Sieve()
   for (edge, reaching) in by_shape {
+    invariant keeps_only(sieve, shape, obstacle)
+
     if sieve.is_full() { break }
     for own in farthest_at(reaching, moving) {
       for run in moving[own].crossings(fixed[edge]) { sieve.add((own, edge), run) }
@@ -48,6 +50,8 @@ pub fn touching(shape: Outline, obstacle: Outline, crowd: u32) -> Touching {
   }
 
   for (edge, reaching) in by_obstacle {
+    invariant keeps_only(sieve, shape, obstacle)
+
     if sieve.is_full() { break }
     for own in farthest_at(reaching, fixed) {
       for run in moving[edge].crossings(fixed[own]) { sieve.add((edge, own), run) }
@@ -125,6 +129,8 @@ pub fn near(
   var sieve = Sieve()
   for run in overlapped { sieve.add(none, run) }
   for (edge, reaching) in in_reach {
+    invariant keeps_only(sieve, own, other)
+
     if sieve.is_full() { break }
     for corner in reaching {
       for run in corners[corner].too_near(edges[edge], width) { sieve.add((corner, edge), run) }
@@ -134,11 +140,11 @@ pub fn near(
   sieve.finish().0.keys().map(((corner, edge)) => Candidate { corner, edge })
 }
 
-fn is_crowded(pairs: Int, one: Outline, other: Outline, crowd: u32) -> Bool {
-  pairs / (one.edges.size + other.edges.size) >= crowd
+fn is_crowded(pairs: F64, one: Outline, other: Outline, crowd: u32) -> Bool {
+  pairs >= F64(crowd) * F64(one.edges.size + other.edges.size)
 }
 
-fn count(in_reach: [(Size, [Size])]) -> Int { in_reach.sum(pair => pair.1.size) }
+fn count(in_reach: [(Size, [Size])]) -> F64 { in_reach.sum(pair => F64(pair.1.size)) }
 
 fn listed(in_reach: [(Size, [Size])]) -> List<Candidate> {
   in_reach.flat_map(((edge, corners)) => corners.map(corner => Candidate { corner, edge }))
@@ -148,6 +154,12 @@ fn listed(in_reach: [(Size, [Size])]) -> List<Candidate> {
 
 pub spec fn Touching.is_in(self, shape: Outline, obstacle: Outline) -> Bool {
   are_in(@of_shape, shape, obstacle) and are_in(@of_obstacle, obstacle, shape)
+}
+
+spec fn keeps_only(sieve: Sieve, one: Outline, other: Outline) -> Bool {
+  every parts: Parts {
+    not sieve.keeps(parts) or (parts.0 < one.edges.size and parts.1 < other.edges.size)
+  }
 }
 
 pub spec fn are_in(candidates: [Candidate], own: Outline, other: Outline) -> Bool {

@@ -30,12 +30,38 @@ data Piece { parts: Parts?, sure: Stretch, possible: Stretch }
 
 // `blocked` is in order. It's worked out again each time that `kept` grows to `limit`.
 pub type Sieve { kept: List<Piece>, blocked: List<Stretch>, limit: Int }
+  claim are_sure(@blocked, @kept) and every piece in @kept { piece.is_sound() }
 
-pub fn Sieve.new() -> Sieve { Sieve { kept: [], blocked: [], limit: 0 } }
+pub fn Sieve.new() -> Sieve {
+  claim every parts: Parts { not result.keeps(parts) }
+
+  Sieve { kept: [], blocked: [], limit: 0 }
+}
 
 // A pair may be added many times, once for each run of angles that it blocks. A run with no pair is
 // one that something else is known to block.
 pub fn Sieve.add(edit self, parts: Parts?, estimate: Estimate) {
+  // Every angle that a pair may block is accounted for, and stays so.
+  claim every tick in 0..full_turn { not estimate.may_have(tick) or @accounts_for(parts, tick) }
+  claim every other: Parts? {
+    every tick: Int {
+      not (old self).accounts_for(other, tick) or @accounts_for(other, tick)
+    }
+  }
+
+  // Nothing is taken to be blocked unless an estimate was sure of it.
+  claim every other: Parts? {
+    every tick: Int {
+      not @is_blocked_by(other, tick)
+        or (old self).is_blocked_by(other, tick)
+        or (other == parts and estimate.surely_has(tick))
+    }
+  }
+
+  claim every other: Parts {
+    not @keeps(other) or (old self).keeps(other) or parts == some(other)
+  }
+
   Estimate { low, high, slack } = estimate
   if high + slack <= low - slack { return }
   start = (low - slack).floor_mod(full_turn)
@@ -58,18 +84,57 @@ fn on_lap(start: Int, end: Int) -> Stretch {
 }
 
 // Whether every angle is known to be blocked, so that no other pair would be kept.
-pub fn Sieve.is_full(self) -> Bool { is_covered(on_lap(0, full_turn), @blocked) }
+pub fn Sieve.is_full(self) -> Bool {
+  claim not result or every tick in 0..full_turn { is_sure(tick, @kept) }
+
+  is_covered(on_lap(0, full_turn), @blocked)
+}
 
 // Returns the pairs that are kept, and the runs that are surely blocked.
 pub fn Sieve.finish(take self) -> (Set<Parts>, List<Estimate>) {
+  claim every parts in result.0 { (old self).keeps(parts) }
+  claim every run in result.1 {
+    every tick in run.low..run.high { is_sure(tick, old @kept) }
+  }
+
+  // Whatever a dropped pair may block, a kept one surely does, or something else was known to.
+  claim every parts: Parts {
+    every tick: Int {
+      result.0.has(parts)
+        or not (old self).accounts_for(parts, tick)
+        or (old self).is_blocked_by(none, tick)
+        or any other in result.0 { (old self).is_blocked_by(other, tick) }
+    }
+  }
+
   @thin()
-  (
-    Set.of(@kept.filter_map(piece => piece.parts)),
-    @blocked.map(run => Estimate { low: run.start, high: run.end, slack: 0 }),
-  )
+  pairs = Set.of(@kept.filter_map(piece => piece.parts))
+  prove every piece in @kept {
+    if piece.parts is some(parts) { pairs.has(parts) }
+  }
+
+  prove every piece in @kept {
+    every tick: Int {
+      not piece.sure.has(tick) or (old self).is_blocked_by(piece.parts, tick)
+    }
+  }
+
+  prove every tick: Int {
+    not is_sure(tick, @kept)
+      or (old self).is_blocked_by(none, tick)
+      or any other in pairs { (old self).is_blocked_by(other, tick) }
+  }
+
+  prove every tick: Int { not is_sure(tick, old @kept) or is_sure(tick, @kept) }
+  (pairs, @blocked.map(run => Estimate { low: run.start, high: run.end, slack: 0 }))
 }
 
 fn Sieve.thin(edit self) {
+  claim every piece in @kept { (old @kept).has(piece) }
+  claim every piece in old @kept {
+    @kept.has(piece) or every tick: Int { not piece.possible.has(tick) or is_sure(tick, @kept) }
+  }
+
   (links, others) = chained(@kept.sorted_by(piece => piece.sure.start))
   blocked = joined(links)
   @kept = links + others.filter(piece => not is_covered(piece.possible, blocked))
@@ -80,8 +145,14 @@ fn Sieve.thin(edit self) {
 // Returns a few pieces that surely block as much as all of them do, and then the others. The pieces
 // have to be in order of their starts.
 fn chained(pieces: [Piece]) -> (List<Piece>, List<Piece>) {
+  claim every piece: Piece {
+    pieces.has(piece) == (result.0.has(piece) or result.1.has(piece))
+  }
+
   var links = List<Piece>(), others = List<Piece>()
-  for piece in pieces {
+  for i, piece in pieces {
+    invariant every one: Piece { pieces[..i].has(one) == (links.has(one) or others.has(one)) }
+
     Stretch { start, end } = piece.sure
     if end <= start or (links.last() is some(last) and end <= last.sure.end) {
       others.push(piece)
@@ -96,8 +167,12 @@ fn chained(pieces: [Piece]) -> (List<Piece>, List<Piece>) {
 }
 
 fn joined(links: [Piece]) -> List<Stretch> {
+  claim are_sure(result, links)
+
   var stretches = List<Stretch>()
   for link in links {
+    invariant are_sure(stretches, links)
+
     if stretches.last() is some(last) and link.sure.start <= last.end {
       stretches[stretches.size - 1].end = link.sure.end
     } else {
@@ -109,7 +184,50 @@ fn joined(links: [Piece]) -> List<Stretch> {
 }
 
 fn is_covered(stretch: Stretch, blocked: [Stretch]) -> Bool {
+  claim not result
+    or stretch.end <= stretch.start
+    or any other in blocked { other.start <= stretch.start and stretch.end <= other.end }
+
   if stretch.end <= stretch.start { return true }
   before = blocked.partition_point(other => other.start <= stretch.start)
   before > 0 and stretch.end <= blocked[before - 1].end
+}
+
+// The claims' own terms.
+
+spec fn Stretch.has(self, tick: Int) -> Bool { @start <= tick < @end }
+
+spec fn Estimate.may_have(self, tick: Int) -> Bool {
+  (tick - (@low - @slack)).floor_mod(full_turn) < @high - @low + 2 * @slack
+}
+
+spec fn Estimate.surely_has(self, tick: Int) -> Bool {
+  (tick - (@low + @slack)).floor_mod(full_turn) < @high - @low - 2 * @slack
+}
+
+spec fn Piece.is_sound(self) -> Bool {
+  @sure.end <= @sure.start or (@possible.start <= @sure.start and @sure.end <= @possible.end)
+}
+
+spec fn is_sure(tick: Int, pieces: [Piece]) -> Bool {
+  any piece in pieces { piece.sure.has(tick) }
+}
+
+spec fn are_sure(stretches: [Stretch], pieces: [Piece]) -> Bool {
+  every stretch in stretches {
+    every tick: Int { not stretch.has(tick) or is_sure(tick, pieces) }
+  }
+}
+
+pub spec fn Sieve.keeps(self, parts: Parts) -> Bool {
+  any piece in @kept { piece.parts == some(parts) }
+}
+
+spec fn Sieve.is_blocked_by(self, parts: Parts?, tick: Int) -> Bool {
+  any piece in @kept { piece.parts == parts and piece.sure.has(tick) }
+}
+
+// The pair is kept for this angle, or the angle is surely blocked without it.
+spec fn Sieve.accounts_for(self, parts: Parts?, tick: Int) -> Bool {
+  is_sure(tick, @kept) or any piece in @kept { piece.parts == parts and piece.possible.has(tick) }
 }

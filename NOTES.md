@@ -1,8 +1,7 @@
 # Notes
 
 ## Open questions
-- Where should a shape settle if its nearest notch is past a stop? With 10 notches, a lever that's stopped at 30° is nearest to 36°, which is inside the shelf. The ticket says to take the nearest notch, but rules 1, 2 and 7 forbid that. For now it takes the nearest notch in its own range, here 0°.
-- And if its range has no notch? The ticket allows no new refusal of a turn, so for now it stays where the turn ended, and the answer doesn't say that it's in no notch.
+None.
 
 ## Rules that must always hold
 1. At an angle that's called free, and all through a turn, the shape overlaps nothing and is at least each obstacle's gap from it. At any other angle, it overlaps one or is too close to one. Both hold to within the rounding of a range's ends.
@@ -42,6 +41,7 @@
 - Ranges that floats can't tell apart are all kept, and never share a float. If the overlap between two is too thin for floats to show, the second begins one float later. So many such ranges in a row drift by a float each, or 2e-12 for 10,000.
 - Nor do ranges share an angle a whole turn apart. The last one ends before `tau`, and the first begins less than a turn before that end. So a turn of `tau` is stopped unless the shape is free everywhere.
 - A notch that's in an overlap counts as a stop just as a start does, and then has that stop's angle. So rounding doesn't cost a handle the notch at its end stop. A notch that's free on the far side of a thin obstacle, or is within 1e-9 of both its sides, doesn't count.
+- A shape whose range has no notch stays where the turn ended, and the answer has no flag for that.
 - The notch at angle 0 is never -0, and an amount of -0 falls back as 0 does.
 - From 2^53 notches either side of 0, notches are closer together than floats, so a turn stays where it ended.
 - A bad count of notches is refused before the start or the amount is looked at.

@@ -17,6 +17,7 @@ None.
 11. On a given lap, a notch's angle is the very same number whichever turns led to it.
 12. A shape that has settled stays where it is, if it's turned by 0 with the same notches.
 13. If a start of 0 is accepted, a turn from it that has no notches and isn't stopped ends within 1e-9, and rounding, of its amount, whichever way it goes.
+14. Speed changes no answer: no obstacle is skipped however thin it is, and every stop lists all its ties.
 
 ## Other rules
 - Being too close counts as overlap wherever these notes speak of ranges, stops and starts. Only `overlapping` and `too_close` tell the two apart.

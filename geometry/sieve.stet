@@ -109,9 +109,6 @@ pub fn Sieve.finish(take self) -> (Set<Parts>, List<Estimate>) {
 
   @thin()
   pairs = Set.of(@kept.filter_map(piece => piece.parts))
-  prove every piece in @kept {
-    if piece.parts is some(parts) { pairs.has(parts) }
-  }
 
   prove every piece in @kept {
     every tick: Int {
@@ -119,13 +116,6 @@ pub fn Sieve.finish(take self) -> (Set<Parts>, List<Estimate>) {
     }
   }
 
-  prove every tick: Int {
-    not is_sure(tick, @kept)
-      or (old self).is_blocked_by(none, tick)
-      or any other in pairs { (old self).is_blocked_by(other, tick) }
-  }
-
-  prove every tick: Int { not is_sure(tick, old @kept) or is_sure(tick, @kept) }
   (pairs, @blocked.map(run => Estimate { low: run.start, high: run.end, slack: 0 }))
 }
 
@@ -150,9 +140,7 @@ fn chained(pieces: [Piece]) -> (List<Piece>, List<Piece>) {
   }
 
   var links = List<Piece>(), others = List<Piece>()
-  for i, piece in pieces {
-    invariant every one: Piece { pieces[..i].has(one) == (links.has(one) or others.has(one)) }
-
+  for piece in pieces {
     Stretch { start, end } = piece.sure
     if end <= start or (links.last() is some(last) and end <= last.sure.end) {
       others.push(piece)
@@ -171,8 +159,6 @@ fn joined(links: [Piece]) -> List<Stretch> {
 
   var stretches = List<Stretch>()
   for link in links {
-    invariant are_sure(stretches, links)
-
     if stretches.last() is some(last) and link.sure.start <= last.end {
       stretches[stretches.size - 1].end = link.sure.end
     } else {

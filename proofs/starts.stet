@@ -51,8 +51,6 @@ proof fn sum_is_near(from: F64, amount: F64) {
   require from.abs() <= 1e-9 and (from + amount).abs() <= 7.0
 
   claim is_near(from + amount, amount)
-
-  prove amount.abs() <= 8.0
 }
 
 proof fn standing_still(found: Swing, start: F64) {

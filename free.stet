@@ -42,8 +42,8 @@ pub data Stop { angle: F64, contacts: List<Contact> } where not contacts.is_empt
 pub data Range { low: Stop, high: Stop } where low.angle <= high.angle
 
 // The ranges are in rising order, and there may be none. If angle 0 is free, it's in the first,
-// whose low end is 0 or negative. If a start of 0 counts as a stop, that's listed near 0 and ends
-// the first range, which may then lie just below 0. Every other range lies between 0 and a full
+// whose low end is 0 or negative. If a start of 0 counts as a stop, that's listed near 0 as an end
+// of the first range, which may then lie just below 0. Every other range lies between 0 and a full
 // turn. From the first one's low end to the last one's high end is less than a full turn.
 pub type Free = everywhere | ranges(List<Range>)
 

@@ -2,9 +2,9 @@
 // none.
 
 import random { Rng }
+import ./geometry/shapes { circle, half_rings, rounded, turned }
 import ./tests/helpers { with_gaps }
-import ./tests/model { Dot }
-import ./tests/random_scenes { random_gap, random_scene }
+import ./tests/random_scenes { points, random_gap, random_scene }
 
 // Returns how many events sifting saved.
 fn compare(shape: [Point], obstacles: [Obstacle]) -> Int {
@@ -25,44 +25,28 @@ test "sifting changes no answer among grazes, ties and near ties" {
     )
     slant = F64(rng.below(2)) * rng.float()
     saved += compare(
-      slanted(scene.shape, slant),
-      with_gaps(scene.obstacles.map(polygon => slanted(polygon, slant)), gaps),
+      turned(points(scene.shape), slant),
+      with_gaps(scene.obstacles.map(polygon => turned(points(polygon), slant)), gaps),
     )
   }
 
   expect saved >= 100
 }
 
-fn slanted(polygon: [Dot], angle: F64) -> List<Point> {
-  (cos, sin) = (angle.cos(), angle.sin())
-  polygon.map(
-    dot => Point(cos * F64(dot.x) - sin * F64(dot.y), sin * F64(dot.x) + cos * F64(dot.y))
-  )
-}
-
-// Its corners are evenly spaced, and may be rounded to a few places, which makes exact ties.
-fn wheel(radius: F64, corners: Size, phase: F64, places: Int) -> List<Point> {
-  List.filled_by(corners, i => {
-    angle = tau * F64(i) / F64(corners) + phase
-    Point((radius * angle.cos()).round_to(places), (radius * angle.sin()).round_to(places))
-  })
-}
-
 test "sifting changes no answer for a shaft in a bore" {
   var rng = random.new(u64(each(0..5))), saved = 0
   for _ in 0..30 {
+    // Rounding to a few places makes exact ties.
     (half, places) = (rng.between(2, 8), [1, 6, 15][rng.below(3)])
     gap = [0.0, 0.0, 0.5, 1e-3, 1e-15][rng.below(5)]
 
     // The bore is from the shaft's own size to where the shaft just spins.
     spins = (10.0 + gap) / (tau / F64(4 * half)).cos()
     bore = [10.0 + gap, spins, spins, 10.0 + gap + (spins - 10.0 - gap) * rng.float()][rng.below(4)]
-    (inside, outside) = (wheel(bore, 2 * half, 0, places), wheel(20, 2 * half, 0, places))
-    upper = inside[..half + 1] + outside[..half + 1].reversed()
-    lower = inside[half..] + [inside[0], outside[0]] + outside[half..].reversed()
+    housing = half_rings(bore, 2 * half, rim: 20).map(ring => rounded(ring, places))
     corners = if rng.chance(0.8) { 2 * half } else { rng.between(3, 16) }
-    shaft = wheel(10, corners, [0.0, 0.0, rng.float()][rng.below(3)], places)
-    saved += compare(shaft, with_gaps([upper, lower], [gap, gap]))
+    shaft = rounded(circle(10, corners, phase: [0.0, 0.0, rng.float()][rng.below(3)]), places)
+    saved += compare(shaft, with_gaps(housing, [gap, gap]))
   }
 
   expect saved >= 100

@@ -1,18 +1,7 @@
 // Times a few large scenes. Their coordinates use all 17 digits, as computed ones do.
 
-import math { tau }
 import swing { Obstacle, Point, Swing }
-
-const origin = Point(0, 0)
-
-fn around(center: Point, radius: F64, step: Int, steps: Int) -> Point {
-  angle = tau * F64(step) / F64(steps)
-  Point(center.x + radius * angle.cos(), center.y + radius * angle.sin())
-}
-
-fn gear(center: Point, inner: F64, outer: F64, corners: Size) -> List<Point> {
-  List.filled_by(corners, i => around(center, if i % 2 == 0 { outer } else { inner }, i, corners))
-}
+import ../geometry/shapes { circle, gear, moved, origin }
 
 fn time(name: Str, shape: [Point], polygons: [List<Point>], gap: F64 = 0.0) {
   obstacles = polygons.map(corners => Obstacle { label: "obstacle", corners, gap })
@@ -41,28 +30,26 @@ fn time_turns(name: Str, found: Swing) {
 
 fn main() {
   arm = [Point(0, -1e-5), Point(10, 0), Point(0, 1e-5)]
-  posts = List.filled_by(10_000, i => gear(around(origin, 5, i, 10_000), 1e-4, 1e-4, 4))
+  posts = circle(5, 10_000).map(center => moved(circle(1e-4, 4), center.x, center.y))
   time("an arm among 10,000 posts", arm, posts)
-  time("a cam and a roller, of 10,000 corners each", gear(Point(1, 0), 2, 2, 10_000), [
-    gear(Point(-3, 0), 1, 1, 10_000),
+  time("a cam and a roller, of 10,000 corners each", moved(circle(2, 10_000), 1, 0), [
+    moved(circle(1, 10_000), -3, 0),
   ])
-  time("meshed gears, of 500 corners each", gear(origin, 9.8, 10, 500), [
-    gear(Point(19.9, 0), 9.8, 10, 500),
+  time("meshed gears, of 500 corners each", gear(9.8, 10, 500), [
+    moved(gear(9.8, 10, 500), 19.9, 0),
   ])
-  time("gears on one axle, of 500 corners each", gear(origin, 5, 10, 500), [
-    gear(origin, 6, 11, 500),
-  ])
+  time("gears on one axle, of 500 corners each", gear(5, 10, 500), [gear(6, 11, 500)])
 
   time("an arm among 10,000 posts with gaps", arm, posts, gap: 1e-3)
-  time("the same posts, out of reach", gear(origin, 4, 4, 4), posts, gap: 1e-3)
-  (cam, roller) = (gear(Point(1, 0), 2, 2, 1000), gear(Point(-3, 0), 1, 1, 1000))
+  time("the same posts, out of reach", circle(4, 4), posts, gap: 1e-3)
+  (cam, roller) = (moved(circle(2, 1000), 1, 0), moved(circle(1, 1000), -3, 0))
   time("a cam and a roller with a gap, of 1,000 corners each", cam, [roller], gap: 0.025)
-  (driver, driven) = (gear(origin, 9.8, 10, 500), gear(Point(19.9, 0), 9.8, 10, 500))
+  (driver, driven) = (gear(9.8, 10, 500), moved(gear(9.8, 10, 500), 19.9, 0))
   time("meshed gears with a gap, of 500 corners each", driver, [driven], gap: 0.01)
-  (small, large) = (gear(origin, 5, 10, 200), gear(origin, 6, 11, 200))
+  (small, large) = (gear(5, 10, 200), gear(6, 11, 200))
   time("gears on one axle with a gap, of 200 corners each", small, [large], gap: 0.01)
 
   time_turns("in the open", Swing(arm, origin, []))
-  post = Obstacle { label: "post", corners: gear(Point(3, 4), 1, 1, 4) }
+  post = Obstacle { label: "post", corners: moved(circle(1, 4), 3, 4) }
   time_turns("beside a post", Swing(arm, origin, [post]))
 }

@@ -1,24 +1,14 @@
 // Times round shafts in their bores, and exits with 1 if any takes 10 seconds.
 
-import math { tau }
-import swing { Obstacle, Point, Swing }
-
-fn circle(radius: F64, corners: Size) -> List<Point> {
-  List.filled_by(corners, i => {
-    angle = tau * F64(i) / F64(corners)
-    Point(radius * angle.cos(), radius * angle.sin())
-  })
-}
+import swing { Obstacle, Swing }
+import ../geometry/shapes { circle, half_rings, origin }
 
 // The shaft's radius is 10, and its housing is two half rings.
 fn time(corners: Size, bore: F64, gap: F64) -> Duration {
-  (inside, outside, half) = (circle(bore, corners), circle(12, corners), corners / 2)
-  upper = inside[..half + 1] + outside[..half + 1].reversed()
-  lower = inside[half..] + [inside[0], outside[0]] + outside[half..].reversed()
-  housing = [upper, lower].map(ring => Obstacle { label: "housing", corners: ring, gap })
+  housing = half_rings(bore, corners).map(ring => Obstacle { label: "housing", corners: ring, gap })
 
   start = Clock.monotonic()
-  found = Swing(circle(10, corners), Point(0, 0), housing)
+  found = Swing(circle(10, corners), origin, housing)
   took = Clock.monotonic() - start
   free = if found.free is :ranges(ranges) { "in {ranges.size} ranges" } else { "everywhere" }
   Console.print("{corners} corners, bore {bore}, gap {gap}: {took.ms()} ms, free {free}")

@@ -6,7 +6,7 @@ import ../exact/position { Position }
 import ./approach { Spacing }
 import ./candidates
 import ./polygon
-import ./shapes { origin }
+import ./shapes { origin, polar }
 import ./touch { Pair }
 
 // Returns an angle in ticks, to the nearest one. A float is too rough for that, so this turns the
@@ -57,7 +57,7 @@ fn random_triangle(edit rng: Rng, kind: Int) -> List<Point> {
 
     angle = from + [1e-7, 1e-3, tau][rng.below(3)] * rng.float()
     radius = if kind == 1 { 1.0 } else { [1e-40, 1e-17, 1e-3, 1.0, 2.0][rng.below(5)] }
-    Point(radius * angle.cos(), radius * angle.sin())
+    polar(radius, angle)
   })
 }
 

@@ -6,12 +6,10 @@ import swing { Body, ObstacleName, Point, Range, Stop, Swing, Turn }
 import ./helpers { labeled, named, swing_of, with_gaps }
 import ../geometry/shapes { origin }
 import ./model { Angle, Dot, Polygon, Spot }
-import ./random_scenes { Scene, random_dots, random_gap, random_scene }
+import ./random_scenes { Scene, points, random_dots, random_gap, random_scene }
 
 // In scenes this small, every range and every overlap is wider than this.
 const nudge = 2e-6
-
-fn points(polygon: Polygon) -> List<Point> { polygon.map(dot => Point(F64(dot.x), F64(dot.y))) }
 
 fn Scene.is_free(self, angle: Angle) -> Bool {
   not @obstacles.any(obstacle => model.overlaps(@shape, obstacle, angle))

@@ -1,26 +1,17 @@
 // Large scenes with few touches. Work that grows with the square of a scene's size would take these
 // far past a test's limit.
 
-import math { tau }
 import swing { Obstacle, Point, Swing }
-import ../geometry/shapes { box, origin }
+import ../geometry/shapes { box, circle, gear, moved, origin, rounded }
 
 const size = 40_000
 
 // The corners are whole numbers, which keeps the arithmetic cheap.
-fn around(radius: F64, step: Int) -> Point {
-  angle = tau * F64(step) / F64(size)
-  Point((radius * angle.cos()).round(), (radius * angle.sin()).round())
-}
-
-fn star(inner: F64, outer: F64) -> List<Point> {
-  List.filled_by(size, i => around(if i % 2 == 0 { outer } else { inner }, i))
-}
+fn star(inner: F64, outer: F64) -> List<Point> { rounded(gear(inner, outer, size), 0) }
 
 fn posts(radius: F64) -> List<Obstacle> {
-  List.filled_by(size, i => {
-    Point { x, y } = around(radius, i)
-    Obstacle { label: "post", corners: box(x, y, x + 1.0, y + 1.0) }
+  rounded(circle(radius, size), 0).map(at => {
+    Obstacle { label: "post", corners: moved(box(0, 0, 1, 1), at.x, at.y) }
   })
 }
 
@@ -52,7 +43,7 @@ test "a polygon's edges may crowd each other in any direction" {
 
 test "each of many obstacles only costs as much as the part of the shape that can meet it" {
   wheel = star(1e7, 1e7)
-  far_wheel = wheel.map(point => Point(point.x + 9e7, point.y))
+  far_wheel = moved(wheel, 9e7, 0)
   spiked_wheel = [Point(3e7, 0)] + wheel[1..]
 
   // The posts are inside the shape, nearer to the pivot than it is, or met by just two edges.
@@ -66,14 +57,13 @@ test "each of many obstacles only costs as much as the part of the shape that ca
 test "gaps cost little where the shape never comes near, however narrowly" {
   // The posts are just outside the wheel, or between the pivot and the wheel.
   wheel = star(1e7, 1e7)
-  (shape, radius) =
-    each((wheel, 1e7 + 4.0), (wheel.map(point => Point(point.x + 9e7, point.y)), 5e6))
+  (shape, radius) = each((wheel, 1e7 + 4.0), (moved(wheel, 9e7, 0), 5e6))
   obstacles = posts(radius).map(post => Obstacle { ..post, gap: 1.0 / 3.0 })
   expect Swing(shape, origin, obstacles).free is :everywhere
 }
 
 test "a gap that takes in the whole shape is quick to find too close" {
-  far_wheel = star(1e7, 1e7).map(point => Point(point.x + 9e7, point.y))
+  far_wheel = moved(star(1e7, 1e7), 9e7, 0)
   found = Swing(star(1e7, 1e7), origin, [Obstacle { label: "wheel", corners: far_wheel, gap: 1e9 }])
   expect found.free == :ranges([]) and found.too_close.size == 1
 }

@@ -2,7 +2,7 @@
 
 import math { tau }
 import swing { BadNotches, Obstacle, Point, Swing, Turn }
-import ../geometry/shapes { box, corners, origin }
+import ../geometry/shapes { box, corners, origin, turned }
 import ./helpers { swing_of }
 
 const lever = corners([(0, 0), (4, 0), (0, 1)])
@@ -130,11 +130,6 @@ test "a shape whose range has no notch stays where the turn ended" {
   found = swing_of(lever, [box(-9, 2, 9, 3), box(-9, -3, 9, -2)])
   (amount, notches) = (each(-9.0, 0.0, 0.1, 9.0), each(1, 3))
   expect found.turn_to_notch(amount, notches, start: 3.0) == found.turn(amount, start: 3.0)
-}
-
-fn turned(polygon: [Point], angle: F64) -> List<Point> {
-  (cos, sin) = (angle.cos(), angle.sin())
-  polygon.map(point => Point(cos * point.x - sin * point.y, sin * point.x + cos * point.y))
 }
 
 test "a handle keeps the notch at its end stop, whichever way rounding went" {

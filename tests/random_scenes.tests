@@ -1,9 +1,12 @@
 // Random scenes on a small grid, where grazes, flat edges, shared corners and ties are common.
 
 import random { Rng }
+import swing { Point }
 import ./model { Angle, Dot, Polygon }
 
 pub data Scene { shape: Polygon, obstacles: List<Polygon>, room: Angle }
+
+pub fn points(polygon: Polygon) -> List<Point> { polygon.map(dot => Point(F64(dot.x), F64(dot.y))) }
 
 pub fn random_dots(edit rng: Rng) -> Polygon {
   (x, y, size) = (rng.between(-4, 4), rng.between(-4, 4), rng.between(1, 4))

@@ -1,29 +1,13 @@
 // A round shaft in a round bore, where every corner's circle meets nearly every opposing edge.
 
-import math { pi, tau }
+import math { pi }
 import random
-import swing { Obstacle, Point, Swing }
-import ../geometry/shapes { origin }
+import swing { Obstacle, Swing }
+import ../geometry/shapes { circle, half_rings, origin }
 import ./helpers { named, with_gaps }
 
-fn circle(radius: F64, corners: Size) -> List<Point> {
-  List.filled_by(corners, i => {
-    angle = tau * F64(i) / F64(corners)
-    Point(radius * angle.cos(), radius * angle.sin())
-  })
-}
-
-// Two half rings.
 fn housing(bore: F64, corners: Size, gap: F64, rim: F64 = 12.0) -> List<Obstacle> {
-  (inside, outside) = (circle(bore, corners), circle(rim, corners))
-  half = corners / 2
-  with_gaps(
-    [
-      inside[..half + 1] + outside[..half + 1].reversed(),
-      inside[half..] + [inside[0], outside[0]] + outside[half..].reversed(),
-    ],
-    [gap, gap],
-  )
+  with_gaps(half_rings(bore, corners, rim), [gap, gap])
 }
 
 test "a shaft is too close to its bore at every angle, if the gap is the clearance or more" {

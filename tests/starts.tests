@@ -3,7 +3,7 @@
 import math { pi, tau }
 import random
 import swing { Direction, Point, Range, Stop, Swing, Turn }
-import ../geometry/shapes { box, corners }
+import ../geometry/shapes { box, corners, turned }
 import ./helpers { named, swing_of }
 
 // It's free from -30 to 30 degrees, and from 150 to 210.
@@ -97,11 +97,6 @@ test "every start is refused if no angle is free" {
   start = each(0.0, -1e-10, 1.0, tau)
   expect found.turn(1.0, start) fails :starts_in_overlap
   expect found.first_stop(:clockwise, start) fails :starts_in_overlap
-}
-
-fn turned(polygon: [Point], angle: F64) -> List<Point> {
-  (cos, sin) = (angle.cos(), angle.sin())
-  polygon.map(point => Point(cos * point.x - sin * point.y, sin * point.x + cos * point.y))
 }
 
 test "a closed door opens, and goes no further in, however its plan has been turned" {

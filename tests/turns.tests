@@ -1,6 +1,6 @@
 import math { pi, tau }
 import swing { Point, Turn }
-import ../geometry/shapes { box, corners }
+import ../geometry/shapes { box, corners, polar }
 import ./helpers { degrees, named, pointer, swing_of }
 
 const corridor = [box(-9, 2, 9, 9), box(-9, -9, 9, -2)]
@@ -135,8 +135,6 @@ test "a stop's angle, moved by a whole turn, isn't on the far side of what stopp
 fn wrapped(angle: F64, least: F64) -> F64 {
   if angle < least { angle + tau } else if angle >= least + tau { angle - tau } else { angle }
 }
-
-fn polar(radius: F64, angle: F64) -> Point { Point(radius * angle.cos(), radius * angle.sin()) }
 
 // Rounding decides whether the pointer's tip misses this pawl, or overlaps it by about a float.
 fn pawl_at(angle: F64) -> List<Point> {

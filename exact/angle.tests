@@ -1,8 +1,6 @@
 import big { Integer }
-import ./grid { Vector }
+import ./helpers { vector }
 import ./surd { Surd }
-
-fn vector(x: Int, y: Int) -> Vector { Vector { x: Integer.from_int(x), y: Integer.from_int(y) } }
 
 // Returns the angle of up to half a turn whose cosine is x / 7.
 fn simple(x: Int) -> Angle {

@@ -1,4 +1,5 @@
 import random { Rng }
+import ./helpers { float_sign }
 
 // Returns whole + inner * sqrt(root) + outer * sqrt(a + b * sqrt(root)).
 fn nested(whole: Int, inner: Int, outer: Int, radicand: (Int, Int), root: Size) -> Nested {
@@ -24,11 +25,6 @@ fn sample(edit rng: Rng) -> (Nested, F64) {
     float = F64(whole) + F64(inner) * F64(root).sqrt() + F64(outer) * radicand.sqrt()
     return (nested(whole, inner, outer, (a, b), root), float)
   }
-}
-
-// Samples are so small that two of them are either equal or far more than this apart.
-fn float_sign(x: F64) -> Int {
-  if x.abs() < 1e-12 { 0 } else if x < 0.0 { -1 } else { 1 }
 }
 
 test "small nested roots agree with floats" {

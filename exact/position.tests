@@ -1,4 +1,4 @@
-fn vector(x: Int, y: Int) -> Vector { Vector { x: Integer.from_int(x), y: Integer.from_int(y) } }
+import ./helpers { vector }
 
 // This is (1, 2) + (3, 0) * sqrt(4) + (0, 1) * sqrt(5 + 2 * sqrt(4)), which is (7, 5).
 const sample = Position {

@@ -1,6 +1,5 @@
 import math { pi }
-
-fn vector(x: Int, y: Int) -> Vector { Vector { x: Integer.from_int(x), y: Integer.from_int(y) } }
+import ./helpers { vector }
 
 // Returns the rotation of up to half a turn whose cosine is x / length.
 fn with_cosine(x: Int, length: Int) -> Rotation {

@@ -1,3 +1,5 @@
+import ./helpers { float_sign }
+
 type Small = Int where -9 <= it <= 9
 type Radicand = Int where 0 <= it <= 18
 data Sample { whole: Small, factor: Small, radicand: Radicand }
@@ -13,11 +15,6 @@ fn surd(whole: Int, factor: Int, radicand: Int) -> Surd {
 fn Sample.exact(self) -> Surd { surd(@whole, @factor, @radicand) }
 
 fn Sample.float(self) -> F64 { F64(@whole) + F64(@factor) * F64(@radicand).sqrt() }
-
-// Samples are so small that two of them are either equal or far more than this apart.
-fn float_sign(x: F64) -> Int {
-  if x.abs() < 1e-12 { 0 } else if x < 0.0 { -1 } else { 1 }
-}
 
 test "small surds agree with floats" (a: Sample, b: Sample) {
   expect a.exact().sign() == float_sign(a.float())

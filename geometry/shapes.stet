@@ -13,6 +13,9 @@ pub fn box(left: F64, bottom: F64, right: F64, top: F64) -> List<Point> {
   corners([(left, bottom), (right, bottom), (right, top), (left, top)])
 }
 
+// Its tip is corner 1, at (4, 0). Edge 0 runs there from the pivot.
+pub const lever = corners([(0, 0), (4, 0), (0, 1)])
+
 pub fn polar(radius: F64, angle: F64) -> Point { Point(radius * angle.cos(), radius * angle.sin()) }
 
 // The corners are evenly spaced about the origin, from the angle `phase`. The first is on the outer

@@ -1,5 +1,5 @@
 import ../exact/grid { Point }
-import ../geometry/shapes { box, corners }
+import ../geometry/shapes { box, lever }
 import ./scenes { scene_of }
 
 // Draws a full turn, with # for each position where the two overlap.
@@ -15,24 +15,22 @@ fn drawn(shape: [Point], obstacle: List<Point>) -> Text {
   drawing
 }
 
-const pointer = corners([(4, 0), (0, 1), (0, 0)])
-
 test "an overlap lies strictly between two touches" {
-  expect drawn(pointer, box(-9, 2, 9, 9)) == "...#.."
+  expect drawn(lever, box(-9, 2, 9, 9)) == "...#.."
 }
 
-test "an overlap carries on past angle 0" { expect drawn(pointer, box(2, -9, 9, 9)) == "##...#" }
+test "an overlap carries on past angle 0" { expect drawn(lever, box(2, -9, 9, 9)) == "##...#" }
 
 test "a graze is no overlap from outside, and doesn't end one from inside" {
-  expect drawn(pointer, box(-9, 4, 9, 9)) == "...."
-  expect drawn(pointer, box(-9, -9, 9, 4)) == "####"
+  expect drawn(lever, box(-9, 4, 9, 9)) == "...."
+  expect drawn(lever, box(-9, -9, 9, 4)) == "####"
 }
 
 test "polygons that never touch overlap if one holds the other" {
-  expect drawn(pointer, box(5, -9, 9, 9)) == ".."
+  expect drawn(lever, box(5, -9, 9, 9)) == ".."
   expect drawn(box(5, -9, 9, 9), box(-1, -1, 1, 1)) == ".."
-  expect drawn(pointer, box(-9, -9, 9, 9)) == "##"
-  expect drawn(box(-9, -9, 9, 9), pointer) == "##"
+  expect drawn(lever, box(-9, -9, 9, 9)) == "##"
+  expect drawn(box(-9, -9, 9, 9), lever) == "##"
 }
 
 // Returns the shape's and the obstacle's edges that cross just after angle 0.

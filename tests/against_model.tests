@@ -2,8 +2,8 @@
 
 import math { tau }
 import random
-import swing { Body, ObstacleName, Point, Range, Stop, Swing, Turn }
-import ./helpers { labeled, named, swing_of, with_gaps }
+import swing { Body, ObstacleName, Point, Range, Stop, Swing }
+import ./helpers { full, labeled, named, stopped, swing_of, with_gaps }
 import ../geometry/shapes { origin }
 import ./model { Angle, Dot, Polygon, Spot }
 import ./random_scenes { Scene, points, random_dots, random_gap, random_scene }
@@ -110,7 +110,7 @@ fn check_rounded_stop(found: Swing, stop: Stop, onward: F64) {
   degrees = stop.angle.to_degrees()
   starts = [degrees, degrees.floor_mod(360.0), degrees - 360_000.0, degrees + 360_000.0]
   for start in starts.map(kept => kept.to_radians()) + [stop.angle + onward * 9e-10] {
-    expect found.turn(onward, start) == Turn { angle: stop.angle, stopped_by: stop.contacts }
+    expect found.turn(onward, start) == stopped(stop)
     expect found.turn(-onward, start).angle.is_near(found.turn(-onward, stop.angle).angle, 1e-11)
   }
 
@@ -196,8 +196,7 @@ test "a turn settles where the model does, keeps every gap, and then stays" {
         (plain, turn) = (found.turn(amount, start), found.turn_to_notch(amount, notches, start))
         expect turn.angle.is_near(settled(range, plain.angle, amount, notches), 1e-14)
         expect turn.stopped_by == plain.stopped_by and range.has(turn.angle)
-        expect found.turn_to_notch(0.0, notches, start: turn.angle)
-          == Turn { angle: turn.angle, stopped_by: [] }
+        expect found.turn_to_notch(0.0, notches, start: turn.angle) == full(turn.angle)
         expect scene.room_to_spare(gaps, turn.angle) > -1e-13
         if (turn.angle / tau * F64(notches) + 0.5).floor_mod(1.0).is_near(0.5, 1e-12) {
           expect seen.all(angle => angle == turn.angle or not angle.is_near(turn.angle, 1e-6))

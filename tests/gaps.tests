@@ -1,11 +1,10 @@
 // Obstacles that the shape has to keep a gap from.
 
 import math { pi }
-import swing { Contact, Invalid, Obstacle, ObstacleName, Point, Range, Refused, Stop, Swing, Turn }
-import ../geometry/shapes { box, corners, origin }
-import ./helpers { named }
+import swing { Contact, Invalid, Obstacle, ObstacleName, Point, Range, Refused, Swing }
+import ../geometry/shapes { box, corners, lever, origin }
+import ./helpers { full, has_ranges, named, names, ranges_of, stopped }
 
-const lever = corners([(0, 0), (4, 0), (0, 1)])
 const diamond = corners([(4, 0), (0, 0.5), (-4, 0), (0, -0.5)])
 
 fn obstacle(label: Str, take outline: List<Point>, gap: F64) -> Obstacle {
@@ -13,20 +12,6 @@ fn obstacle(label: Str, take outline: List<Point>, gap: F64) -> Obstacle {
 }
 
 fn shelf(gap: F64) -> Obstacle { obstacle("shelf", box(-9, 2, 9, 3), gap) }
-
-fn ranges_of(found: Swing) -> List<Range> {
-  :ranges(ranges) = found.free else panic("something stops it")
-  ranges
-}
-
-fn has_ranges(found: Swing, expected: [(F64, F64)], error: F64 = 1e-14) -> Bool {
-  ranges = ranges_of(found)
-  ranges.size == expected.size and every i, (low, high) in expected {
-    ranges[i].low.angle.is_near(low, error) and ranges[i].high.angle.is_near(high, error)
-  }
-}
-
-fn names(stop: Stop) -> List<Text> { stop.contacts.map(contact => "{contact}") }
 
 // Returns the point on the obstacle and then the one on the shape, to six places.
 fn ends(contact: Contact) -> List<Point> {
@@ -39,12 +24,12 @@ test "a lever stops a gap short of a shelf, and passes it at exactly the gap" {
   expect found.overlapping.is_empty() and found.too_close.is_empty()
 
   high = ranges_of(found)[0].high
-  expect found.turn(1000) == Turn { angle: high.angle, stopped_by: high.contacts }
-  expect names(high) == ["corner 1 of the shape near edge 0 of shelf"]
+  expect found.turn(1000) == stopped(high)
+  expect names(high.contacts) == ["corner 1 of the shape near edge 0 of shelf"]
   expect ends(high.contacts[0]) == [Point(3.872983, 2), Point(3.872983, 1)]
 
   for past in [0.0, 5e-10] {
-    expect found.turn(-1, high.angle + past) == Turn { angle: high.angle - 1.0, stopped_by: [] }
+    expect found.turn(-1, high.angle + past) == full(high.angle - 1.0)
   }
 
   expect found.turn(-1, high.angle + 2e-9) fails :starts_in_overlap
@@ -91,7 +76,7 @@ test "a gap of 0 is the same as none, and its two points are one" {
 }
 
 test "a gap that's too small to show in the points still reads as near" {
-  expect names(ranges_of(Swing(lever, origin, [shelf(5e-324)]))[0].high)
+  expect names(ranges_of(Swing(lever, origin, [shelf(5e-324)]))[0].high.contacts)
     == ["corner 1 of the shape near edge 0 of shelf"]
 }
 
@@ -101,7 +86,7 @@ test "the room around a corner is round, and a corner that faces one is four tie
 
   stop = ranges_of(Swing(pointer, origin, [obstacle("post", post, 1.2)]))[0].high
   expect stop.angle.is_near(0.7788349470049525, 1e-14)
-  expect names(stop) == [
+  expect names(stop.contacts) == [
     "corner 1 of the shape near edge 0 of post",
     "corner 1 of the shape near edge 3 of post",
     "corner 0 of post near edge 0 of the shape",
@@ -118,7 +103,7 @@ test "a fit with exactly the gap is a range of one angle" {
 
   expect has_ranges(found, [0.0, 0.5, 1.0, 1.5].map(halves => (halves * pi, halves * pi)))
   expect ranges_of(found).all(range => range.low.angle == range.high.angle)
-  expect names(ranges_of(found)[0].high)
+  expect names(ranges_of(found)[0].high.contacts)
     == ["corner 2 of the shape near edge 0 of a", "corner 0 of the shape near edge 2 of b"]
 }
 
@@ -126,10 +111,11 @@ test "an obstacle with a gap ties with one that has none, unless it's the least 
   floor = Obstacle { label: "floor", corners: box(-9, -3, 9, -1) }
   tied = ranges_of(Swing(diamond, origin, [shelf(1), floor]))[0].high
   expect tied.angle.is_near(0.25268025514207865, 1e-14)
-  expect names(tied)
+  expect names(tied.contacts)
     == ["corner 0 of the shape near edge 0 of shelf", "corner 2 of the shape on edge 2 of floor"]
-  expect names(ranges_of(Swing(diamond, origin, [shelf(1.0000000000000002), floor]))[0].high)
-    == ["corner 0 of the shape near edge 0 of shelf"]
+  expect names(
+    ranges_of(Swing(diamond, origin, [shelf(1.0000000000000002), floor]))[0].high.contacts
+  ) == ["corner 0 of the shape near edge 0 of shelf"]
 }
 
 test "slanted edges tie exactly" {
@@ -139,10 +125,10 @@ test "slanted edges tie exactly" {
   ]))[0]
 
   expect high.angle.is_near(0.3373177294078134, 1e-14)
-  expect names(high)
+  expect names(high.contacts)
     == ["corner 0 of the shape near edge 2 of a", "corner 2 of the shape near edge 2 of b"]
   expect low.angle.is_near(-1.118901084741883, 1e-14)
-  expect names(low)
+  expect names(low.contacts)
     == ["corner 2 of a near edge 1 of the shape", "corner 2 of b near edge 3 of the shape"]
   expect ends(low.contacts[0]) == [Point(-1, 3), Point(-1.251554, 2.836535)]
 }
@@ -171,7 +157,7 @@ test "a door keeps a gap from a chest, and far boxes change nothing" {
   Range { low, high } = ranges_of(found)[0]
   expect low == ranges_of(Swing(box(0, 0, 0.8, 0.04), origin, room[..2]))[0].low
   expect low.angle == 0.0 and high.angle.is_near(1.7410915008177081, 1e-14)
-  expect names(high) == ["corner 2 of the shape near edge 1 of chest"]
+  expect names(high.contacts) == ["corner 2 of the shape near edge 1 of chest"]
   expect high.contacts[0].point.x == -0.2 and high.contacts[0].shape_point().x == -0.175
 
   for x in 3..=202 {
@@ -186,6 +172,6 @@ test "a door keeps a gap from a chest, and far boxes change nothing" {
 test "a wall may be exactly its gap from the hinge, which isn't listed" {
   found = Swing(box(0, 0, 0.8, 0.04), origin, [obstacle("wall", box(-2, -0.1, -0.05, 0), 0.05)])
   high = ranges_of(found)[0].high
-  expect high.angle == 0.0 and names(high) == ["corner 2 of wall near edge 3 of the shape"]
+  expect high.angle == 0.0 and names(high.contacts) == ["corner 2 of wall near edge 3 of the shape"]
   expect ends(high.contacts[0]) == [Point(-0.05, 0), origin]
 }

@@ -1,8 +1,7 @@
-import swing { Obstacle, ObstacleName, Point, Swing }
-import ../geometry/shapes { corners, origin }
+// What the tests of the public calls share. Their polygons are in geometry/shapes.stet.
 
-// Its tip is corner 0, at (4, 0). Edge 2 runs there from the pivot.
-pub const pointer = corners([(4, 0), (0, 1), (0, 0)])
+import swing { Contact, Obstacle, ObstacleName, Point, Range, Stop, Swing, Turn }
+import ../geometry/shapes { origin }
 
 // The pivot is the origin, and the obstacles are labeled a, b, c and so on.
 pub fn swing_of(shape: [Point], obstacles: [List<Point>]) -> Swing {
@@ -30,3 +29,22 @@ pub fn free_degrees(found: Swing) -> Text {
   :ranges(ranges) = found.free else return "everywhere"
   ranges.map(range => "{degrees(range.low.angle)} to {degrees(range.high.angle)}").join(", ")
 }
+
+pub fn ranges_of(found: Swing) -> List<Range> {
+  :ranges(ranges) = found.free else panic("something stops it")
+  ranges
+}
+
+// Whether the ranges have these low and high ends.
+pub fn has_ranges(found: Swing, expected: [(F64, F64)], error: F64 = 1e-14) -> Bool {
+  ranges = ranges_of(found)
+  ranges.size == expected.size and every i, (low, high) in expected {
+    ranges[i].low.angle.is_near(low, error) and ranges[i].high.angle.is_near(high, error)
+  }
+}
+
+pub fn names(contacts: [Contact]) -> List<Text> { contacts.map(contact => "{contact}") }
+
+pub fn full(angle: F64) -> Turn { Turn { angle, stopped_by: [] } }
+
+pub fn stopped(stop: Stop) -> Turn { Turn { angle: stop.angle, stopped_by: stop.contacts } }

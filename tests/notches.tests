@@ -2,10 +2,8 @@
 
 import math { tau }
 import swing { BadNotches, Obstacle, Point, Swing, Turn }
-import ../geometry/shapes { box, corners, origin, turned }
-import ./helpers { swing_of }
-
-const lever = corners([(0, 0), (4, 0), (0, 1)])
+import ../geometry/shapes { box, lever, origin, turned }
+import ./helpers { full, names, swing_of }
 
 fn alone() -> Swing { swing_of(lever, []) }
 
@@ -17,8 +15,6 @@ fn under_shelf(gap: F64 = 0.0) -> Swing {
 fn radians(degrees: F64) -> F64 { degrees.to_radians() }
 
 fn is_at(turn: Turn, degrees: F64) -> Bool { turn.angle.is_near(radians(degrees), 1e-14) }
-
-fn contacts_of(turn: Turn) -> List<Text> { turn.stopped_by.map(contact => "{contact}") }
 
 test "a shape that's free everywhere settles into the nearest notch, and keeps its whole turns" {
   (notches, amount, expected) = each(
@@ -56,18 +52,17 @@ test "a stopped turn settles, and keeps its contacts as they were at the stop" {
   turn = found.turn_to_notch(1000.0, 13)
   expect turn.angle.is_near(0.483321946706122, 1e-15)
   expect turn.stopped_by == found.turn(1000.0).stopped_by
-  expect contacts_of(turn) == ["corner 1 of the shape on edge 0 of shelf"]
+  expect names(turn.stopped_by) == ["corner 1 of the shape on edge 0 of shelf"]
   Point { x, y } = turn.stopped_by[0].point
   expect x.round_to(6) == 3.464102 and y == 2.0
-  expect found.turn_to_notch(0.0, 13, start: turn.angle)
-    == Turn { angle: turn.angle, stopped_by: [] }
+  expect found.turn_to_notch(0.0, 13, start: turn.angle) == full(turn.angle)
 }
 
 test "a turn that's stopped by a gap settles too" {
   (amount, expected) = each((720.0, 10.0), (-720.0, -190.0))
   turn = under_shelf(gap: 1).turn_to_notch(radians(amount), 36)
   expect is_at(turn, expected)
-  expect contacts_of(turn) == ["corner 1 of the shape near edge 0 of shelf"]
+  expect names(turn.stopped_by) == ["corner 1 of the shape near edge 0 of shelf"]
 }
 
 test "steps never drift" {

@@ -1,30 +1,30 @@
 import math { pi, tau }
 import swing { Invalid, Obstacle, ObstacleName, Point, Swing }
-import ../geometry/shapes { box, corners, origin }
-import ./helpers { free_degrees, labeled, named, pointer, swing_of }
+import ../geometry/shapes { box, corners, lever, origin }
+import ./helpers { free_degrees, labeled, named, ranges_of, swing_of }
 
 fn free_of(shape: [Point], obstacles: [List<Point>]) -> Text {
   free_degrees(swing_of(shape, obstacles))
 }
 
 test "with nothing in reach, every angle is free" {
-  expect free_of(pointer, []) == "everywhere"
-  expect free_of(pointer, [box(5, 5, 6, 6)]) == "everywhere"
+  expect free_of(lever, []) == "everywhere"
+  expect free_of(lever, [box(5, 5, 6, 6)]) == "everywhere"
 }
 
 test "the range around angle 0 is in one piece, and may pass half a turn" {
-  expect free_of(pointer, [box(-9, 2, 9, 9)]) == "-210 to 30"
-  expect free_of(pointer, [box(-9, -9, 9, -2)]) == "-30 to 210"
+  expect free_of(lever, [box(-9, 2, 9, 9)]) == "-210 to 30"
+  expect free_of(lever, [box(-9, -9, 9, -2)]) == "-30 to 210"
 }
 
 test "a range that the shape can't turn to is listed too" {
-  expect free_of(pointer, [box(-9, 2, 9, 9), box(-9, -9, 9, -2)]) == "-30 to 30, 150 to 210"
+  expect free_of(lever, [box(-9, 2, 9, 9), box(-9, -9, 9, -2)]) == "-30 to 30, 150 to 210"
 }
 
 test "a graze doesn't end a range, but the least overlap does" {
-  expect free_of(pointer, [box(-9, 4, 9, 9)]) == "everywhere"
-  expect free_of(pointer, [box(2.4, 3.2, 9, 9)]) == "everywhere"
-  expect free_of(pointer, [box(-9, 3.9999999999999996, 9, 9)]) == "-270 to 90"
+  expect free_of(lever, [box(-9, 4, 9, 9)]) == "everywhere"
+  expect free_of(lever, [box(2.4, 3.2, 9, 9)]) == "everywhere"
+  expect free_of(lever, [box(-9, 3.9999999999999996, 9, 9)]) == "-270 to 90"
 }
 
 test "a graze on paper is a graze, though 0.4 - 0.1 and 0.3 are different floats" {
@@ -59,29 +59,29 @@ test "a shape isn't free while it's wholly inside an obstacle, or around one" {
 }
 
 test "a shape that starts in overlap is told with what, and where it would be free" {
-  found = swing_of(pointer, [box(3, -9, 9, 9), box(20, 0, 21, 1), box(2, -9, 9, 9)])
+  found = swing_of(lever, [box(3, -9, 9, 9), box(20, 0, 21, 1), box(2, -9, 9, 9)])
   expect found.overlapping == [named(0, "a"), named(2, "c")]
   expect free_degrees(found) == "60 to 300"
-  expect swing_of(pointer, [pointer]).overlapping == [named(0, "a")]
-  expect free_of(pointer, [box(-9, -9, 9, 9)]) == ""
+  expect swing_of(lever, [lever]).overlapping == [named(0, "a")]
+  expect free_of(lever, [box(-9, -9, 9, 9)]) == ""
 }
 
 test "the answer is the same at any scale" {
   unit = each(1e-310, 1e-9, 1e9, 1e307)
-  shape = pointer.map(point => Point(point.x * unit, point.y * unit))
+  shape = lever.map(point => Point(point.x * unit, point.y * unit))
   expect free_of(shape, [box(-9.0 * unit, 2.0 * unit, 9.0 * unit, 9.0 * unit)]) == "-210 to 30"
 }
 
 test "bad input is refused by name" {
   bad = each(F64.nan(), F64.infinity(), -F64.infinity())
-  expect Swing(pointer, Point(0, bad), []) fails :pivot_not_finite
+  expect Swing(lever, Point(0, bad), []) fails :pivot_not_finite
   expect swing_of(box(0, 0, bad, 1), []) fails :shape(:corner_not_finite(1))
-  expect swing_of(pointer, [box(0, 0, 1, bad)]) fails :obstacle(
+  expect swing_of(lever, [box(0, 0, 1, bad)]) fails :obstacle(
     ObstacleName { obstacle: 0, label: "a" },
     :corner_not_finite(2),
   )
   expect swing_of([], []) fails :shape(:too_few_corners)
-  expect swing_of(pointer, [pointer, box(0, 2, 9, 2)]) fails :obstacle(
+  expect swing_of(lever, [lever, box(0, 2, 9, 2)]) fails :obstacle(
     ObstacleName { obstacle: 1, label: "b" },
     :too_few_corners,
   )
@@ -91,7 +91,7 @@ expect "{Invalid.obstacle(named(7, "jamb"), :edges_meet(0, 2))}"
   == "obstacle 7 (\"jamb\") isn't a simple polygon: edges 0 and 2 cross, touch or overlap"
 
 fn lever_and_walls(second: [Point]) -> Swing {
-  Swing(corners([(0, 0), (4, 0), (0, 1)]), origin, [
+  Swing(lever, origin, [
     Obstacle { label: "wall", corners: box(-9, 2, 9, 3) },
     Obstacle { label: "wall", corners: second },
   ])
@@ -114,7 +114,7 @@ test "a bad polygon says which of two obstacles with one label is meant" {
 test "ranges that no float could tell apart are listed one float after another" {
   // The needle fits between the three hairs, all within 1e-298 of a quarter turn.
   hairs = [box(0, 2, 1e-300, 3), box(1e-299, 2, 2e-299, 3), box(8e-299, 2, 9e-299, 3)]
-  :ranges(ranges) = swing_of(box(1, 0, 4, 1e-301), hairs).free else panic("the hairs stop it")
+  ranges = ranges_of(swing_of(box(1, 0, 4, 1e-301), hairs))
   expect ranges.map(range => range.high.contacts[0].label) == ["c", "b", "a"]
   expect ranges.map(range => range.low.contacts[0].label) == ["a", "c", "b"]
   expect ranges[0].high.angle == pi / 2.0
@@ -126,7 +126,7 @@ test "ranges that no float could tell apart are listed one float after another" 
 
 test "ranges that crowd the end of the turn stop short of it" {
   hairs = [box(2, -2e-300, 3, -1e-300), box(2, -2e-299, 3, -1e-299), box(2, -9e-299, 3, -8e-299)]
-  :ranges(ranges) = swing_of(box(1, 0, 4, 1e-302), hairs).free else panic("the hairs stop it")
+  ranges = ranges_of(swing_of(box(1, 0, 4, 1e-302), hairs))
   expect ranges.map(range => range.high.contacts[0].label) == ["c", "b", "a"]
   expect ranges.map(range => Int(tau.bits() - range.high.angle.bits())) == [3, 2, 1]
   expect ranges[0].has(0.0)

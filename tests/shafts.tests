@@ -4,7 +4,7 @@ import math { pi }
 import random
 import swing { Obstacle, Swing }
 import ../geometry/shapes { circle, half_rings, origin }
-import ./helpers { named, with_gaps }
+import ./helpers { named, ranges_of, with_gaps }
 
 fn housing(bore: F64, corners: Size, gap: F64, rim: F64 = 12.0) -> List<Obstacle> {
   with_gaps(half_rings(bore, corners, rim), [gap, gap])
@@ -23,7 +23,7 @@ test "a shaft spins in its bore, if the gap is a little less than the clearance"
 test "a shaft that's the size of its bore fits only at 0, with every tie" {
   corners = each(720, 1440)
   found = Swing(circle(10, corners), origin, housing(10, corners, 0))
-  :ranges([range]) = found.free else panic("there's one range")
+  [range] = ranges_of(found) else panic("there's one range")
   expect range.low.angle == 0.0 and range.high.angle == 0.0
   expect range.low.contacts.size == 4 * corners and range.high.contacts.size == 4 * corners
 }

@@ -2,45 +2,33 @@
 
 import math { pi, tau }
 import random
-import swing { Direction, Point, Range, Stop, Swing, Turn }
-import ../geometry/shapes { box, corners, turned }
-import ./helpers { named, swing_of }
+import swing { Direction, Point, Range, Swing }
+import ../geometry/shapes { box, corners, lever, turned }
+import ./helpers { full, has_ranges, named, names, ranges_of, stopped, swing_of }
 
-// It's free from -30 to 30 degrees, and from 150 to 210.
-fn lever() -> Swing {
-  swing_of(corners([(0, 0), (4, 0), (0, 1)]), [box(-9, 2, 9, 3), box(-9, -3, 9, -2)])
-}
-
-fn ranges_of(found: Swing) -> List<Range> {
-  :ranges(ranges) = found.free else panic("something stops it")
-  ranges
-}
-
-fn full(angle: F64) -> Turn { Turn { angle, stopped_by: [] } }
-fn stopped(stop: Stop) -> Turn { Turn { angle: stop.angle, stopped_by: stop.contacts } }
-
-fn contacts_of(turn: Turn) -> List<Text> { turn.stopped_by.map(contact => "{contact}") }
+// The lever is free from -30 to 30 degrees, and from 150 to 210.
+fn between_walls() -> Swing { swing_of(lever, [box(-9, 2, 9, 3), box(-9, -3, 9, -2)]) }
 
 test "a stop at -30 degrees may be given as 330" {
-  (found, start) = (lever(), 5.759586531581287)
+  (found, start) = (between_walls(), 5.759586531581287)
   Range { low, high } = ranges_of(found)[0]
   expect found.turn(0.1, start) == full(low.angle + 0.1)
   expect found.turn(0.1, start).angle.is_near(-0.4235987755983, 1e-13)
   expect found.turn(-0.1, start) == stopped(low)
-  expect contacts_of(found.turn(-0.1, start)) == ["corner 1 of the shape on edge 2 of b"]
+  expect names(found.turn(-0.1, start).stopped_by) == ["corner 1 of the shape on edge 2 of b"]
   expect found.first_stop(:counterclockwise, start) == high
   expect high.angle.is_near(pi / 6.0, 1e-15)
 }
 
 test "a free start stays put, one just past a stop moves to it, and a deeper one is refused" {
-  found = lever()
+  found = between_walls()
   expect found.turn(0.0, start: 0.523598775) == full(0.523598775)
   expect found.turn(0.0, start: 0.523598776) == full(ranges_of(found)[0].high.angle)
   expect found.turn(0.0, start: 0.523598778) fails :starts_in_overlap
 }
 
 test "a stop is a start after up to a thousand whole turns" {
-  found = lever()
+  found = between_walls()
   range = ranges_of(found)[each(0, 1)]
   (stop, push) = each((range.low, -1.0), (range.high, 1.0))
   for laps in -1000..=1000 {
@@ -58,7 +46,7 @@ test "a door that's closed a little into its jamb can be opened" {
   expect found.turn(1.0) == full(range.low.angle + 1.0)
   expect found.turn(1.0).angle.is_near(1.000000000001282, 1e-15)
   expect found.turn(-1.0) == stopped(range.low)
-  expect contacts_of(found.turn(-1.0)) == ["corner 3 of a on edge 0 of the shape"]
+  expect names(found.turn(-1.0).stopped_by) == ["corner 3 of a on edge 0 of the shape"]
   expect found.first_stop(:clockwise) == range.low
 }
 
@@ -118,19 +106,15 @@ test "a closed door opens, and goes no further in, however its plan has been tur
 const door = box(0, 0, 0.8, 0.04)
 const upper_jamb = box(0.5, 0.039999999999, 2, 1)
 
-fn runs(range: Range, low: F64, high: F64) -> Bool {
-  range.low.angle.is_near(low, 1e-14) and range.high.angle.is_near(high, 1e-14)
-}
-
 test "a door that's closed a little into its upper jamb has its range just below 0" {
   found = swing_of(door, [upper_jamb])
-  [range] = ranges_of(found) else panic("there's one range")
-  expect runs(range, -5.387520513321721, -2e-12)
+  expect has_ranges(found, [(-5.387520513321721, -2e-12)])
+  range = ranges_of(found)[0]
   expect found.overlapping == [named(0, "a")]
   expect found.turn(-1.0) == full(range.high.angle - 1.0)
   expect found.turn(-1.0).angle.is_near(-1.000000000002, 1e-14)
   expect found.turn(1.0) == stopped(range.high)
-  expect contacts_of(found.turn(1.0)) == ["corner 0 of a on edge 2 of the shape"]
+  expect names(found.turn(1.0).stopped_by) == ["corner 0 of a on edge 2 of the shape"]
   expect found.first_stop(:clockwise) == range.low
   expect found.turn(-1.0, start: -1.0) == full(-2.0)
   expect found.turn(0.0, start: 5.0).angle.is_near(-1.283185307179586, 1e-14)
@@ -144,9 +128,7 @@ test "that door's notches are below 0 too" {
 
 test "that door's range comes first, and the others keep their angles" {
   found = swing_of(door, [upper_jamb, box(-1, -0.1, -0.5, 0.1)])
-  [first, second] = ranges_of(found) else panic("there are two ranges")
-  expect runs(first, -2.944197093739912, -2e-12)
-  expect runs(second, 0.895664793857865, 2.865669958156973)
+  expect has_ranges(found, [(-2.944197093739912, -2e-12), (0.895664793857865, 2.865669958156973)])
 }
 
 test "a closed door opens clockwise, however its plan has been turned" {
@@ -157,10 +139,10 @@ test "a closed door opens clockwise, however its plan has been turned" {
 
 test "a range stays above 0 unless a start of 0 counts as its high stop" {
   deep = swing_of(door, [box(0.5, 0.039, 2, 1)])
-  expect ranges_of(deep) is [range] and runs(range, 0.895664793857865, 6.281185149821441)
+  expect has_ranges(deep, [(0.895664793857865, 6.281185149821441)])
   expect deep.turn(-1.0) fails :starts_in_overlap
   lower = swing_of(door, [box(0.5, -1, 2, 1e-12)])
-  expect ranges_of(lower) is [range] and runs(range, 2e-12, 5.336563588217302)
+  expect has_ranges(lower, [(2e-12, 5.336563588217302)])
 }
 
 test "a start of 0 is accepted until the far side of its overlap is within 1e-9 too" {

@@ -16,6 +16,9 @@ pub fn box(left: F64, bottom: F64, right: F64, top: F64) -> List<Point> {
 // Its tip is corner 1, at (4, 0). Edge 0 runs there from the pivot.
 pub const lever = corners([(0, 0), (4, 0), (0, 1)])
 
+// It's hinged at the origin, and measured in meters.
+pub const door = box(0, 0, 0.8, 0.04)
+
 pub fn polar(radius: F64, angle: F64) -> Point { Point(radius * angle.cos(), radius * angle.sin()) }
 
 // The corners are evenly spaced about the origin, from the angle `phase`. The first is on the outer

@@ -1,3 +1,5 @@
+// The corners and edges that a stop names.
+
 import swing { Obstacle, Point, Swing }
 import ../geometry/shapes { box, corners, lever, origin }
 import ./helpers { labeled, names, ranges_of, swing_of }

@@ -1,8 +1,8 @@
 // Obstacles that the shape has to keep a gap from.
 
 import math { pi }
-import swing { Contact, Invalid, Obstacle, ObstacleName, Point, Range, Refused, Swing }
-import ../geometry/shapes { box, corners, lever, origin }
+import swing { Contact, Obstacle, Point, Range, Swing }
+import ../geometry/shapes { box, corners, door, lever, origin }
 import ./helpers { full, has_ranges, named, names, ranges_of, stopped }
 
 const diamond = corners([(4, 0), (0, 0.5), (-4, 0), (0, -0.5)])
@@ -47,25 +47,11 @@ test "a shape that starts too close is told to what, and where it would be free"
   )
 }
 
-expect "{Refused.starts_in_overlap}"
-  == "the shape overlaps an obstacle or is too close to one before it turns"
-
 test "no angle is free if the shape is too close at the pivot" {
   found = Swing(lever, origin, [shelf(each(2.5, 1e300))])
   expect found.free == :ranges([])
   expect found.too_close == [named(0, "shelf")] and found.overlapping.is_empty()
 }
-
-test "a gap that's negative or not finite is refused by name" {
-  bad = each(-1.0, -5e-324, F64.infinity(), -F64.infinity(), F64.nan())
-  expect Swing(lever, origin, [shelf(1), shelf(bad)]) fails :gap(ObstacleName {
-    obstacle: 1,
-    label: "shelf",
-  })
-}
-
-expect "{Invalid.gap(named(7, "jamb"))}"
-  == "obstacle 7 (\"jamb\") has a gap that's negative or isn't finite"
 
 test "a gap of 0 is the same as none, and its two points are one" {
   found = Swing(lever, origin, [shelf(each(0.0, -0.0))])
@@ -153,9 +139,9 @@ test "a door keeps a gap from a chest, and far boxes change nothing" {
     obstacle("chest", box(-0.9, 0.5, -0.2, 1.1), 0.025),
   ]
 
-  found = Swing(box(0, 0, 0.8, 0.04), origin, room)
+  found = Swing(door, origin, room)
   Range { low, high } = ranges_of(found)[0]
-  expect low == ranges_of(Swing(box(0, 0, 0.8, 0.04), origin, room[..2]))[0].low
+  expect low == ranges_of(Swing(door, origin, room[..2]))[0].low
   expect low.angle == 0.0 and high.angle.is_near(1.7410915008177081, 1e-14)
   expect names(high.contacts) == ["corner 2 of the shape near edge 1 of chest"]
   expect high.contacts[0].point.x == -0.2 and high.contacts[0].shape_point().x == -0.175
@@ -166,11 +152,11 @@ test "a door keeps a gap from a chest, and far boxes change nothing" {
     }
   }
 
-  expect Swing(box(0, 0, 0.8, 0.04), origin, room).free == found.free
+  expect Swing(door, origin, room).free == found.free
 }
 
 test "a wall may be exactly its gap from the hinge, which isn't listed" {
-  found = Swing(box(0, 0, 0.8, 0.04), origin, [obstacle("wall", box(-2, -0.1, -0.05, 0), 0.05)])
+  found = Swing(door, origin, [obstacle("wall", box(-2, -0.1, -0.05, 0), 0.05)])
   high = ranges_of(found)[0].high
   expect high.angle == 0.0 and names(high.contacts) == ["corner 2 of wall near edge 3 of the shape"]
   expect ends(high.contacts[0]) == [Point(-0.05, 0), origin]

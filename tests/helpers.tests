@@ -1,7 +1,14 @@
 // What the tests of the public calls share. Their polygons are in geometry/shapes.stet.
 
 import swing { Contact, Obstacle, ObstacleName, Point, Range, Stop, Swing, Turn }
-import ../geometry/shapes { origin }
+import ../geometry/shapes { box, corners, origin }
+
+// The lever is free in here from -30 to 30 degrees, and from 150 to 210.
+pub const corridor = [box(-9, 2, 9, 9), box(-9, -9, 9, -2)]
+
+// This pawl was computed to meet the lever's tip at 5 degrees, and rounding has left it in the
+// tip's way by about 1e-16.
+pub const pawl = corners([(3.984778792366982, 0.34862297099063266), (6, 0), (6, 1)])
 
 // The pivot is the origin, and the obstacles are labeled a, b, c and so on.
 pub fn swing_of(shape: [Point], obstacles: [List<Point>]) -> Swing {
@@ -48,3 +55,7 @@ pub fn names(contacts: [Contact]) -> List<Text> { contacts.map(contact => "{cont
 pub fn full(angle: F64) -> Turn { Turn { angle, stopped_by: [] } }
 
 pub fn stopped(stop: Stop) -> Turn { Turn { angle: stop.angle, stopped_by: stop.contacts } }
+
+pub fn outcome(turn: Turn) -> Text {
+  "{degrees(turn.angle)}" + turn.stopped_by.map(contact => " on {contact.label}").join("")
+}

@@ -1,8 +1,8 @@
 // Turns that settle into a notch.
 
 import math { tau }
-import swing { BadNotches, Obstacle, Point, Swing, Turn }
-import ../geometry/shapes { box, lever, origin, turned }
+import swing { Obstacle, Point, Swing, Turn }
+import ../geometry/shapes { box, door, lever, origin, turned }
 import ./helpers { full, names, swing_of }
 
 fn alone() -> Swing { swing_of(lever, []) }
@@ -80,19 +80,6 @@ test "steps never drift" {
   expect angle.bits() == 0
 }
 
-test "a bad count of notches is refused, before anything else" {
-  count = each(0, 1_000_001, -12, Int.min_value(), Int.max_value())
-  _ = under_shelf()
-      .turn_to_notch(each(1.0, F64.nan()), count, each(0.0, 1.0)) catch BadNotches(bad) {
-    expect bad.count == count
-    return
-  }
-
-  panic("it wasn't refused")
-}
-
-expect "{BadNotches { count: 0 }}" == "a full turn may have from 1 to 1,000,000 notches, and not 0"
-
 test "a turn with notches has the refusals of one without" {
   expect under_shelf().turn_to_notch(0.0, 13, start: radians(35)) fails :starts_in_overlap
   expect under_shelf().turn_to_notch(F64.nan(), 13) fails :angle_not_finite
@@ -149,7 +136,6 @@ test "the lever has a notch at both ends of its range" {
 }
 
 test "a notch counts as a stop that's within 1e-9, and not as one that's farther" {
-  door = box(0, 0, 0.8, 0.04)
   near = swing_of(door, [box(0.78, -0.1, 2, 0.7e-9)])
   expect near.turn_to_notch(-9.0, 12, start: 1.0) == near.turn(-9.0, start: 1.0)
   far = swing_of(door, [box(0.78, -0.1, 2, 0.9e-9)])

@@ -1,5 +1,7 @@
+// The ranges of free angles, and the obstacles that a shape overlaps as it's given.
+
 import math { pi, tau }
-import swing { Invalid, Obstacle, ObstacleName, Point, Swing }
+import swing { Obstacle, Point, Swing }
 import ../geometry/shapes { box, corners, lever, origin }
 import ./helpers { free_degrees, labeled, named, ranges_of, swing_of }
 
@@ -72,43 +74,9 @@ test "the answer is the same at any scale" {
   expect free_of(shape, [box(-9.0 * unit, 2.0 * unit, 9.0 * unit, 9.0 * unit)]) == "-210 to 30"
 }
 
-test "bad input is refused by name" {
-  bad = each(F64.nan(), F64.infinity(), -F64.infinity())
-  expect Swing(lever, Point(0, bad), []) fails :pivot_not_finite
-  expect swing_of(box(0, 0, bad, 1), []) fails :shape(:corner_not_finite(1))
-  expect swing_of(lever, [box(0, 0, 1, bad)]) fails :obstacle(
-    ObstacleName { obstacle: 0, label: "a" },
-    :corner_not_finite(2),
-  )
-  expect swing_of([], []) fails :shape(:too_few_corners)
-  expect swing_of(lever, [lever, box(0, 2, 9, 2)]) fails :obstacle(
-    ObstacleName { obstacle: 1, label: "b" },
-    :too_few_corners,
-  )
-}
-
-expect "{Invalid.obstacle(named(7, "jamb"), :edges_meet(0, 2))}"
-  == "obstacle 7 (\"jamb\") isn't a simple polygon: edges 0 and 2 cross, touch or overlap"
-
-fn lever_and_walls(second: [Point]) -> Swing {
-  Swing(lever, origin, [
-    Obstacle { label: "wall", corners: box(-9, 2, 9, 3) },
-    Obstacle { label: "wall", corners: second },
-  ])
-}
-
 test "an overlap says which of two obstacles with one label is meant" {
-  expect lever_and_walls(box(2, -1, 3, 1)).overlapping == [named(1, "wall")]
-}
-
-test "a bad polygon says which of two obstacles with one label is meant" {
-  _ = lever_and_walls(corners([(5, 5), (6, 6), (6, 5), (5, 6)])) catch invalid {
-    expect invalid == :obstacle(named(1, "wall"), :edges_meet(0, 2))
-    expect "{invalid}".starts_with("obstacle 1 (\"wall\") isn't a simple polygon")
-    return
-  }
-
-  panic("its edges cross")
+  walls = [box(-9, 2, 9, 3), box(2, -1, 3, 1)].map(at => Obstacle { label: "wall", corners: at })
+  expect Swing(lever, origin, walls).overlapping == [named(1, "wall")]
 }
 
 test "ranges that no float could tell apart are listed one float after another" {

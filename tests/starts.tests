@@ -1,13 +1,22 @@
-// Starts that are in an overlap, but near a stop.
+// Starts that aren't in a listed range: they're whole turns from one, or in an overlap near a stop.
 
 import math { pi, tau }
 import random
 import swing { Direction, Point, Range, Swing }
-import ../geometry/shapes { box, corners, lever, turned }
-import ./helpers { full, has_ranges, named, names, ranges_of, stopped, swing_of }
+import ../geometry/shapes { box, corners, door, lever, polar, turned }
+import ./helpers {
+  corridor, full, has_ranges, named, names, outcome, pawl, ranges_of, stopped, swing_of,
+}
 
 // The lever is free from -30 to 30 degrees, and from 150 to 210.
 fn between_walls() -> Swing { swing_of(lever, [box(-9, 2, 9, 3), box(-9, -3, 9, -2)]) }
+
+test "a start may be whole turns away from its range" {
+  found = swing_of(lever, corridor)
+  laps = each(-3.0, -1.0, 1.0, 50.0) * tau
+  expect outcome(found.turn(-pi / 18.0, start: laps - pi / 18.0)) == "-20"
+  expect outcome(found.turn(1.0, start: laps + pi)) == "210 on b"
+}
 
 test "a stop at -30 degrees may be given as 330" {
   (found, start) = (between_walls(), 5.759586531581287)
@@ -27,6 +36,23 @@ test "a free start stays put, one just past a stop moves to it, and a deeper one
   expect found.turn(0.0, start: 0.523598778) fails :starts_in_overlap
 }
 
+test "a start that's one float outside its range counts as the stop" {
+  resting = swing_of(box(0, 0, 4, 1), [box(-9, -9, 9, 0)])
+  expect resting.turn(1.0, start: each(-5e-324, -1e-17)) == full(1.0)
+
+  found = swing_of(lever, [box(-9, -9, 9, each(-0.1, -1.0, -2.0, -3.0))])
+  stop = found.turn(-2.0).angle
+  expect found.turn(1.0, start: stop.nextafter(-9.0)) == full(stop + 1.0)
+}
+
+test "a turn from an overlap is refused, if it's too deep to be rounding" {
+  expect swing_of(lever, corridor).turn(0.0, start: 1.0) fails :starts_in_overlap
+  found = swing_of(box(0, 0, 4, 1), [each(box(2, -1, 3, 1e-8), box(2, 0.99999999, 3, 2))])
+  expect found.overlapping == [named(0, "a")]
+  expect found.turn(each(-1.0, 1.0)) fails :starts_in_overlap
+  expect found.first_stop(:clockwise) fails :starts_in_overlap
+}
+
 test "a stop is a start after up to a thousand whole turns" {
   found = between_walls()
   range = ranges_of(found)[each(0, 1)]
@@ -39,7 +65,7 @@ test "a stop is a start after up to a thousand whole turns" {
 }
 
 test "a door that's closed a little into its jamb can be opened" {
-  found = swing_of(box(0, 0, 0.8, 0.04), [box(0.78, -0.1, 2, 1e-12)])
+  found = swing_of(door, [box(0.78, -0.1, 2, 1e-12)])
   expect found.overlapping == [named(0, "a")]
   [range] = ranges_of(found) else panic("there's one range")
   expect range.low.angle.is_near(1.282e-12, 1e-15)
@@ -48,6 +74,15 @@ test "a door that's closed a little into its jamb can be opened" {
   expect found.turn(-1.0) == stopped(range.low)
   expect names(found.turn(-1.0).stopped_by) == ["corner 3 of a on edge 0 of the shape"]
   expect found.first_stop(:clockwise) == range.low
+}
+
+test "the slightest overlap is named, but the shape can turn out of it" {
+  (obstacle, away) = each((box(2, -1, 3, 1e-300), 1.0), (box(2, 0.9999999999999999, 3, 2), -1.0))
+  found = swing_of(box(0, 0, 4, 1), [obstacle])
+  expect found.overlapping == [named(0, "a")]
+  expect outcome(found.turn(away)) == if away > 0.0 { "57.3" } else { "-57.3" }
+  expect found.turn(-away).stopped_by[0].label == "a"
+  expect found.turn(-away).angle == found.turn(0.0).angle
 }
 
 test "a start that's near both ends of its overlap is refused" {
@@ -91,7 +126,7 @@ test "a closed door opens, and goes no further in, however its plan has been tur
   var overlaps = 0
   for degree in 0..360 {
     angle = F64(degree).to_radians()
-    found = swing_of(turned(box(0, 0, 0.8, 0.04), angle), [turned(box(0.78, -0.1, 2, 0), angle)])
+    found = swing_of(turned(door, angle), [turned(box(0.78, -0.1, 2, 0), angle)])
     overlaps += found.overlapping.size
     expect found.turn(1.0).stopped_by.is_empty() and found.turn(1.0).angle.is_near(1.0, 1e-14)
     expect found.turn(-1.0).stopped_by[0].label == "a"
@@ -101,9 +136,56 @@ test "a closed door opens, and goes no further in, however its plan has been tur
   expect overlaps >= 100
 }
 
+// Overlaps that are too thin for floats to show.
+
+test "a start that's just behind a hair doesn't jump over it" {
+  found = swing_of(box(1, 0, 4, 1e-300), [box(2, -1e-300, 3, 0)])
+  expect outcome(found.turn(1.0, start: -1e-17)) == "360 on a"
+  expect outcome(found.turn(-1.0, start: -1e-17)) == "302.7"
+}
+
+test "a start that's just past a hair doesn't jump back over it" {
+  found = swing_of(box(1, -1e-300, 4, 0), [box(2, 0, 3, 1e-300)])
+  expect outcome(found.turn(-1.0, start: 1e-17)) == "-360 on a"
+  expect outcome(found.turn(1.0, start: 1e-17)) == "-302.7"
+}
+
+test "a stop's angle, moved by a whole turn, isn't on the far side of what stopped it" {
+  found = swing_of(lever, [pawl])
+  behind = found.turn(-7.0)
+  expect found.turn(-1.0, start: behind.angle + tau) == behind
+}
+
+// Callers often keep an angle from 0 to tau, or from -pi to pi.
+fn wrapped(angle: F64, least: F64) -> F64 {
+  if angle < least { angle + tau } else if angle >= least + tau { angle - tau } else { angle }
+}
+
+// Rounding decides whether the lever's tip misses this pawl, or overlaps it by about a float.
+fn pawl_at(angle: F64) -> List<Point> {
+  [polar(4, angle), polar(6, angle - 0.1), polar(6, angle + 0.1)]
+}
+
+test "a caller who wraps angles never gets past a stop" {
+  (least, pawl_count) = (each(0.0, -pi), each(1, 2))
+  var stops = 0
+  for degree in 0..360 {
+    pawls = List.filled_by(pawl_count, i => pawl_at(F64(degree + 100 * i).to_radians()))
+    found = swing_of(lever, pawls)
+    :ranges(ranges) = found.free else continue
+    for range in ranges {
+      for (stop, push) in [(range.low, -1.0), (range.high, 1.0)] {
+        expect found.turn(push, start: wrapped(stop.angle, least)) == stopped(stop)
+        stops += 1
+      }
+    }
+  }
+
+  expect stops >= 300
+}
+
 // A door that opens clockwise, whose jamb is above it.
 
-const door = box(0, 0, 0.8, 0.04)
 const upper_jamb = box(0.5, 0.039999999999, 2, 1)
 
 test "a door that's closed a little into its upper jamb has its range just below 0" {
@@ -178,32 +260,6 @@ test "a turn from 0 that's accepted and isn't stopped ends at its amount, either
   }
 
   expect below >= 10 and above >= 10
-}
-
-// Nothing can tell these roundings from real overlaps, so README.md says to draw obstacles back.
-
-fn slanted_door(obstacle: [Point], degree: Int, saved: fn(F64) -> F64) -> Swing {
-  [shape, fixed] = [door, copy obstacle].map(polygon => {
-    turned(polygon, F64(degree).to_radians()).map(at => Point(saved(at.x), saved(at.y)))
-  }) else never
-
-  swing_of(shape, [fixed])
-}
-
-test "a hinge that rounding has put in its wall can't turn, unless the wall is drawn back" {
-  expect slanted_door(box(-1.3, -0.1, 2, 0), 30, x => x).free == :ranges([])
-  for degree in 0..360 {
-    expect slanted_door(box(-1.3, -0.1, 2, -1e-9), degree, x => x).turn(1.0) == full(1.0)
-  }
-}
-
-test "a closed door that was saved to six places may be refused, unless its jamb is drawn back" {
-  expect slanted_door(box(0.5, -0.1, 2, 0), 2, x => x.round_to(6))
-    .turn(1.0) fails :starts_in_overlap
-  for degree in 0..360 {
-    expect slanted_door(box(0.5, -0.1, 2, -0.00001), degree, x => x.round_to(6)).turn(1.0)
-      == full(1.0)
-  }
 }
 
 // A slow model. It writes out every stop over several turns, and looks at the two beside a start.

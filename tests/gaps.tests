@@ -47,6 +47,19 @@ test "a shape that starts too close is told to what, and where it would be free"
   )
 }
 
+test "a shape may overlap one obstacle and be too close to another" {
+  found = Swing(lever, origin, [
+    shelf(1.5),
+    obstacle("block", box(3, -1, 5, 0.1), 0.5),
+    obstacle("floor", box(-9, -9, 9, -5), 0.5),
+  ])
+
+  expect found.overlapping == [named(1, "block")] and found.too_close == [named(0, "shelf")]
+  expect has_ranges(found, [(3.016264822421728, 5.235987755982989)])
+  expect found.turn(1.0) fails :starts_in_overlap
+  expect found.turn(1.0, start: 4.0) == full(5.0)
+}
+
 test "no angle is free if the shape is too close at the pivot" {
   found = Swing(lever, origin, [shelf(each(2.5, 1e300))])
   expect found.free == :ranges([])
@@ -160,4 +173,20 @@ test "a wall may be exactly its gap from the hinge, which isn't listed" {
   high = ranges_of(found)[0].high
   expect high.angle == 0.0 and names(high.contacts) == ["corner 2 of wall near edge 3 of the shape"]
   expect ends(high.contacts[0]) == [Point(-0.05, 0), origin]
+}
+
+test "a cross has backlash in its socket, until a gap takes it up" {
+  cross = corners([(5, -1), (5, 1), (1, 1), (1, 5), (-1, 5), (-1, 1)])
+    + corners([(-5, 1), (-5, -1), (-1, -1), (-1, -5), (1, -5), (1, -1)])
+  upper = corners([(6, 0), (6, 1.1), (1.1, 1.1), (1.1, 6), (-1.1, 6), (-1.1, 1.1)])
+    + corners([(-6, 1.1), (-6, 0), (-9, 0), (-9, 9), (9, 9), (9, 0)])
+  lower = upper.map(point => Point(point.x, -point.y))
+  (gap, play, ties) =
+    each((0.0, 0.02004150647869994, 4), (0.05, 0.010010187477382129, 4), (0.1, 0.0, 8))
+  found = Swing(cross, origin, [obstacle("upper", upper, gap), obstacle("lower", lower, gap)])
+  expect has_ranges(found, [0.0, 0.5 * pi, pi, 1.5 * pi].map(at => (at - play, at + play)))
+  for Range { low, high } in ranges_of(found) {
+    expect (low.angle == high.angle) == (play == 0.0)
+    expect low.contacts.size == ties and high.contacts.size == ties
+  }
 }

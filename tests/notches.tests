@@ -114,6 +114,13 @@ test "a shape whose range has no notch stays where the turn ended" {
   expect found.turn_to_notch(amount, notches, start: 3.0) == found.turn(amount, start: 3.0)
 }
 
+test "a shape in a tight fit stays there, whether or not that's a notch" {
+  found = swing_of(box(-1, -1, 1, 1), [box(-9, 1, 9, 9), box(-9, -9, 9, -1)])
+  (amount, ties) = each((1.0, 2), (-1.0, 2), (0.0, 0))
+  turn = found.turn_to_notch(amount, notches: each(3, 4), start: tau / 4.0)
+  expect turn.angle == tau / 4.0 and turn.stopped_by.size == ties
+}
+
 test "a handle keeps the notch at its end stop, whichever way rounding went" {
   side = each(-1.0, 1.0)
   var moved = 0

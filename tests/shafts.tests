@@ -2,9 +2,9 @@
 
 import math { pi }
 import random
-import swing { Obstacle, Swing }
+import swing { Obstacle, Point, Range, Swing }
 import ../geometry/shapes { circle, half_rings, origin }
-import ./helpers { named, ranges_of, with_gaps }
+import ./helpers { has_ranges, named, ranges_of, with_gaps }
 
 fn housing(bore: F64, corners: Size, gap: F64, rim: F64 = 12.0) -> List<Obstacle> {
   with_gaps(half_rings(bore, corners, rim), [gap, gap])
@@ -31,6 +31,13 @@ test "a shaft that's the size of its bore fits only at 0, with every tie" {
 test "a shaft that's the size of its bore is too close to it, however small the gap" {
   found = Swing(circle(10, 360), origin, housing(10, 360, each(1e-4, 1e-9, 1e-20)))
   expect found.free == :ranges([]) and found.too_close.size == 2
+}
+
+test "a shaft that turns off center is stopped by one contact either way" {
+  found = Swing(circle(10, 720), Point(0.03, 0), housing(10.05, 720, 0))
+  expect has_ranges(found, [(-1.9657732601973, 1.9657732601973)], 1e-12)
+  Range { low, high } = ranges_of(found)[0]
+  expect low.contacts.size == 1 and high.contacts.size == 1
 }
 
 type Fit = none_free | wobbles | spins

@@ -3,9 +3,9 @@
 import math { pi, tau }
 import random
 import swing { Direction, Point, Range, Swing }
-import ../geometry/shapes { box, corners, door, lever, polar, turned }
+import ../geometry/shapes { box, corners, door, lever, origin, polar, turned }
 import ./helpers {
-  corridor, full, has_ranges, named, names, outcome, pawl, ranges_of, stopped, swing_of,
+  corridor, full, has_ranges, named, names, outcome, pawl, ranges_of, stopped, swing_of, with_gaps,
 }
 
 // The lever is free from -30 to 30 degrees, and from 150 to 210.
@@ -211,6 +211,16 @@ test "that door's notches are below 0 too" {
 test "that door's range comes first, and the others keep their angles" {
   found = swing_of(door, [upper_jamb, box(-1, -0.1, -0.5, 0.1)])
   expect has_ranges(found, [(-2.944197093739912, -2e-12), (0.895664793857865, 2.865669958156973)])
+}
+
+test "a door that's closed a little into its upper jamb's gap opens too" {
+  found = Swing(door, origin, with_gaps([box(0.5, 0.05, 2, 1)], [0.010000000001]))
+  expect found.too_close == [named(0, "a")] and found.overlapping.is_empty()
+  expect has_ranges(found, [(-5.371608383795041, -2e-12)])
+  expect found.turn(-1.0).angle.is_near(-1.000000000002, 1e-14)
+  expect found.turn(-1.0).stopped_by.is_empty()
+  expect found.turn(1.0) == stopped(ranges_of(found)[0].high)
+  expect names(found.turn(1.0).stopped_by) == ["corner 0 of a near edge 2 of the shape"]
 }
 
 test "a closed door opens clockwise, however its plan has been turned" {

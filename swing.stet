@@ -13,11 +13,11 @@ part proofs/settling, proofs/starts
 must only panic explicitly
 
 import math { tau }
-import ./exact/grid { Grid }
+import ./exact/grid
 import ./free
 import ./geometry/meeting
-import ./geometry/outline { Outline }
 import ./geometry/polygon
+import ./input
 import ./notches { NotchCount, beside, is_notch }
 import ./sweep/arcs { Arc }
 import ./sweep/events { Mark, Scene }
@@ -28,6 +28,9 @@ import ./sweep/spans { Span, covers }
 
 // A coordinate means exactly the decimal that it prints as.
 pub type Point = grid.Point
+pub type Obstacle = input.Obstacle
+pub type ObstacleName = input.ObstacleName
+pub type Invalid = input.Invalid
 pub type Flaw = polygon.Flaw
 pub type Free = free.Free
 pub type Range = free.Range
@@ -36,30 +39,6 @@ pub type Contact = free.Contact
 pub type Body = free.Body
 pub type Turn = free.Turn
 pub type Direction = meeting.Direction
-
-// The shape has to stay at least `gap` away. Like a coordinate, it means the decimal that it prints
-// as.
-pub data Obstacle { label: Text, corners: List<Point>, gap: F64 = 0.0 }
-
-// Labels may be shared, so `obstacle` is a place in the caller's list, as it is in a contact.
-pub data ObstacleName { obstacle: Size, label: Text }
-
-pub ObstacleName is Shown {
-  fn text(self) -> Text { "obstacle {@obstacle} (\"{@label}\")" }
-}
-
-pub type Invalid = pivot_not_finite | shape(Flaw) | obstacle(ObstacleName, Flaw) | gap(ObstacleName)
-
-pub Invalid is Shown {
-  fn text(self) -> Text {
-    match self {
-      :pivot_not_finite => "the pivot isn't finite"
-      :shape(flaw) => "the shape isn't a simple polygon: {flaw}"
-      :obstacle(name, flaw) => "{name} isn't a simple polygon: {flaw}"
-      :gap(name) => "{name} has a gap that's negative or isn't finite"
-    }
-  }
-}
 
 pub type Refused = starts_in_overlap | angle_not_finite
 
@@ -101,7 +80,7 @@ pub type Swing {
 // Each polygon may be concave and may wind either way, but mustn't cross or touch itself. Obstacles
 // may overlap each other, and the pivot may be anywhere.
 pub fn Swing.new(shape: [Point], pivot: Point, obstacles: [Obstacle]) -> Swing fails Invalid {
-  scene = checked_scene(shape, pivot, obstacles)
+  scene = input.checked_scene(shape, pivot, obstacles)
   Swing.from_marks(scene, scene.marks())
 }
 
@@ -331,27 +310,6 @@ fn only_stop_near(listed: [Range], below_zero: F64, angle: F64) -> (Size, F64)? 
     (true, false) => (behind, listed[behind].high.angle)
     (false, true) => (ahead, listed[ahead].low.angle)
     (true, true) | (false, false) => none
-  }
-}
-
-fn checked_scene(shape: [Point], pivot: Point, obstacles: [Obstacle]) -> Scene fails Invalid {
-  if not pivot.is_finite() { fail :pivot_not_finite }
-  points = shape + obstacles.flat_map(obstacle => obstacle.corners)
-  units = Grid(pivot, points.filter(point => point.is_finite()))
-  Scene {
-    shape: Outline(polygon.vertices(shape, units)) catch flaw { fail Invalid.shape(flaw) },
-    obstacles: List.filled_by(obstacles.size, i => {
-      Outline(polygon.vertices(obstacles[i].corners, units)) catch flaw {
-        fail Invalid.obstacle(ObstacleName { obstacle: i, label: obstacles[i].label }, flaw)
-      }
-    }),
-    labels: obstacles.map(obstacle => obstacle.label),
-    gaps: List.filled_by(obstacles.size, i => {
-      Obstacle { label, gap, .. } = obstacles[i]
-      if not gap.is_finite() or gap < 0.0 { fail Invalid.gap(ObstacleName { obstacle: i, label }) }
-      units.measure(gap)
-    }),
-    grid: units,
   }
 }
 

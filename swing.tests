@@ -8,7 +8,7 @@ import ./tests/random_scenes { points, random_gap, random_scene }
 
 // Returns how many events sifting saved.
 fn compare(shape: [Point], obstacles: [Obstacle]) -> Int {
-  scene = checked_scene(shape, Point(0, 0), obstacles) catch _ { return 0 }
+  scene = input.checked_scene(shape, Point(0, 0), obstacles) catch _ { return 0 }
   (few, all) = (scene.marks(crowd: 0), scene.marks(crowd: u32.max_value()))
   (sifted, plain) = (Swing.from_marks(scene, few), Swing.from_marks(scene, all))
   expect sifted.free == plain.free

@@ -7,7 +7,7 @@
 
 pub module
 
-part proofs/settling, proofs/starts
+part assembly, proofs/laws, proofs/settling, proofs/starts, proofs/terms
 
 // Every index, sum and `where` is proved. README.md lists the calls of `panic` that are left.
 must only panic explicitly
@@ -82,52 +82,6 @@ pub type Swing {
 pub fn Swing.new(shape: [Point], pivot: Point, obstacles: [Obstacle]) -> Swing fails Invalid {
   scene = input.checked_scene(shape, pivot, obstacles)
   Swing.from_marks(scene, scene.marks())
-}
-
-fn Swing.from_marks(scene: Scene, marks: [Mark]) -> Swing {
-  proved require scene.has_marks(marks)
-
-  // However thin an overlap is, it keeps the shape from spinning, and no range has it.
-  claim (result.free is :everywhere)
-    == every position in 0..2 * marks.size { not overlaps.is_overlapped(scene, marks, position) }
-  claim if result.free is :ranges(listed) {
-    any free_arcs: List<Arc> {
-      are_free(free_arcs, scene, marks) and any rounded: List<Range> {
-        ranges.are_rounded(rounded, free_arcs, scene, marks) and any opened: List<Range> {
-          seam.are_opened(opened, rounded) and seam.are_from_zero(listed, opened)
-        }
-      }
-    }
-  }
-
-  claim (result.overlapping.is_empty() and result.too_close.is_empty())
-    != overlaps.is_overlapped(scene, marks, 0)
-
-  found = overlaps.find(scene, marks)
-  blocked = found.map(overlap => overlap.span)
-  prove are_overlaps(blocked, scene, marks)
-  between = arcs.between(blocked, marks.size)
-  at_start = found.filter(overlap => overlap.span.has(0)).map(overlap => overlap.cause)
-  overlapped =
-    Set.of(at_start.filter(cause => overlaps.is_real(cause.reason)).map(cause => cause.obstacle))
-  only_near = Set.of(at_start.map(cause => cause.obstacle)).difference(overlapped)
-  Swing {
-    free: if between is some(listed) {
-      :ranges(seam.from_zero(seam.opened(ranges.from_arcs(scene, marks, listed))))
-    } else {
-      :everywhere
-    },
-    overlapping: names_of(overlapped, scene),
-    too_close: names_of(only_near, scene),
-  }
-}
-
-fn names_of(obstacles: Set<Size>, scene: Scene) -> List<ObstacleName> {
-  proved require every obstacle in obstacles { obstacle < scene.labels.size }
-
-  obstacles.keys()
-    .sorted()
-    .map(obstacle => ObstacleName { obstacle, label: scene.labels[obstacle] })
 }
 
 // Returns what first stops a turn from the angle `start`, or none if the shape can spin forever.
@@ -310,195 +264,5 @@ fn only_stop_near(listed: [Range], below_zero: F64, angle: F64) -> (Size, F64)? 
     (true, false) => (behind, listed[behind].high.angle)
     (false, true) => (ahead, listed[ahead].low.angle)
     (true, true) | (false, false) => none
-  }
-}
-
-// The claims' own terms.
-
-spec fn are_free(free_arcs: [Arc], scene: Scene, marks: [Mark]) -> Bool {
-  any blocked: List<Span> {
-    are_overlaps(blocked, scene, marks) and arcs.are_left_by(free_arcs, blocked, 2 * marks.size)
-  }
-}
-
-spec fn are_overlaps(blocked: [Span], scene: Scene, marks: [Mark]) -> Bool {
-  every position in 0..2 * marks.size {
-    covers(blocked, position) == overlaps.is_overlapped(scene, marks, position)
-  }
-}
-
-spec fn Swing.range_with(self, angle: F64) -> Range? {
-  :ranges(listed) = @free else return none
-  listed.first_where(range => range.low.angle <= angle <= range.high.angle)
-}
-
-// An angle that's in no range stands for one that's whole turns away, within a turn of 0. There's
-// one of those on each side of 0, and the angle's own side comes first.
-spec fn Swing.listed_angle(self, angle: F64) -> F64 {
-  if @range_with(angle) is not none { return angle }
-  if @range_with(angle % tau) is not none { return angle % tau }
-  other_side_of_zero(angle % tau)
-}
-
-spec fn other_side_of_zero(rest: F64) -> F64 {
-  if rest < 0.0 { min(rest + tau, almost_tau) } else { max(rest - tau, -almost_tau) }
-}
-
-// A start that's still in no range stands for a stop, if there's one that it counts as.
-spec fn Swing.counted_angle(self, start: F64) -> F64 {
-  (rest, angle) = (start % tau, @listed_angle(start))
-  :ranges(listed) = @free else return angle
-  if @range_with(angle) is not none { return angle }
-  counted_stop(listed, min(rest, angle), max(rest, angle)) else angle
-}
-
-// The start is between the first range and 0, before the first range, between two, or after the
-// last.
-spec fn counted_stop(listed: [Range], below_zero: F64, angle: F64) -> F64? {
-  if listed.size == 0 { return none }
-  (first, last) = (listed[0].low.angle, listed[listed.size - 1].high.angle)
-  if listed[0].high.angle < below_zero < 0.0 {
-    (high, next) =
-      (listed[0].high.angle, if listed.size > 1 { listed[1].low.angle } else { first + tau })
-    one_near(high, below_zero - high, next, next - below_zero)
-  } else if angle < first {
-    one_near(last, angle + (tau - last), first, first - angle)
-  } else if angle <= last {
-    high = (try listed.last_where(range => range.high.angle < angle)).high.angle
-    low = (try listed.first_where(range => angle < range.low.angle)).low.angle
-    one_near(high, angle - high, low, low - angle)
-  } else {
-    one_near(last, angle - last, first, first - below_zero)
-  }
-}
-
-spec fn one_near(stop: F64, distance: F64, other: F64, other_distance: F64) -> F64? {
-  if (distance <= 1e-9) == (other_distance <= 1e-9) { return none }
-  if distance <= 1e-9 { stop } else { other }
-}
-
-// The shape takes the nearer of the notches beside it, or else the other, or else stays.
-spec fn Swing.settled(self, end: F64, amount: F64, count: NotchCount) -> F64 {
-  if not end.is_finite() { return end }
-  (nearer, other) = beside(end, amount, count)
-  range = @range_with(end) else return nearer
-  @reached(range, nearer) else @reached(range, other) else end
-}
-
-// A notch is in a range's reach if it's in the range, or is beside a stop that it counts as.
-spec fn Swing.reached(self, range: Range, notch: F64) -> F64? {
-  if range.has(notch) { return notch }
-  stop = if notch < range.low.angle { range.low.angle } else { range.high.angle }
-  if (stop - notch).abs() <= 1e-9 and @counted_angle(notch) == stop { stop } else { none }
-}
-
-// The angle depends on nothing but which notch it is. Only a range with no notch is excused.
-spec fn Swing.is_settled(self, angle: F64, count: NotchCount) -> Bool {
-  range = @range_with(angle) else return is_notch(angle, count)
-  (any notch: F64 { is_notch(notch, count) and @stands_for(angle, notch) })
-    or every notch: F64 { not (is_notch(notch, count) and range.has(notch)) }
-}
-
-spec fn Swing.stands_for(self, angle: F64, notch: F64) -> Bool {
-  angle == @counted_angle(notch) and (angle == notch or (angle - notch).abs() <= 1e-9)
-}
-
-spec fn is_whole_turns_from(angle: F64, other: F64) -> Bool {
-  is_near(angle, other)
-    or is_near(angle, other + tau)
-    or is_near(angle, other + 2.0 * tau)
-    or is_near(angle, other - tau)
-}
-
-spec fn is_near(angle: F64, other: F64) -> Bool { (angle - other).abs() <= 1e-9 + 1e-13 }
-
-spec fn is_full(turn: Turn, target: F64) -> Bool {
-  turn.angle == target and turn.stopped_by.is_empty()
-}
-
-spec fn ends_at(turn: Turn, stop: Stop) -> Bool {
-  turn.angle == stop.angle and identical(turn.stopped_by, stop.contacts)
-}
-
-proof fn full_turn_leaves(low: F64, high: F64, start: F64, amount: F64) {
-  require low <= start <= high and high < low + tau and high - tau < low
-  require amount.is_finite()
-
-  claim if amount >= tau { start + amount > high }
-  claim if amount <= -tau { start + amount < low }
-
-  prove low.is_finite() and high.is_finite() and start.is_finite()
-  prove high - tau == high + -tau
-  prove low + tau <= start + tau and start + -tau <= high + -tau
-}
-
-// A start that's accepted is moved by whole turns, and otherwise by no more than 1e-9 and rounding.
-pub proof fn start_stays_near(found: Swing, start: F64) {
-  // This holds for every finite start, but the prover can't follow `%`.
-  require (start % tau).abs() < tau
-
-  spec from = found.counted_angle(start)
-  claim from == start or is_whole_turns_from(from, start % tau)
-
-  :ranges(listed) = found.free else {
-    across_zero_is_near(start % tau, found.listed_angle(start))
-    return
-  }
-
-  (rest, angle) = (start % tau, found.listed_angle(start))
-  if found.range_with(start) is not none { return }
-  if found.range_with(rest) is not none { return }
-  across_zero_is_near(rest, angle)
-  if found.range_with(angle) is not none { return }
-  (below, above) = (min(rest, angle), max(rest, angle))
-  stop = counted_stop(listed, below, above) else return
-  prove not listed[0].has(below)
-  stop_is_near(listed, below, above, stop)
-  laps_add_up(rest, angle, stop)
-}
-
-// A turn from 0 that isn't stopped ends at its amount, and never a whole turn from it.
-pub proof fn turn_from_zero_ends_at_its_amount(found: Swing, amount: F64, start: F64) {
-  require start == 0.0
-
-  claim if found.turn(amount, start) returns turn and turn.stopped_by.is_empty() {
-    is_near(turn.angle, amount)
-  }
-
-  if found.free is :everywhere { return }
-  from = found.counted_angle(start)
-  range = found.range_with(from) else return
-  zero_stays_near(found, start)
-  if range.has(from + amount) { sum_is_near(from, amount) }
-}
-
-// A shape ends in a notch, at the one angle that the notch has, unless its range has none.
-pub proof fn shape_ends_in_a_notch(found: Swing, amount: F64, count: Int, start: F64) {
-  require 1 <= count <= 1_000_000
-
-  claim if found.turn_to_notch(amount, count, start) returns turn {
-    found.is_settled(turn.angle, count)
-  }
-
-  if found.turn_to_notch(amount, count, start) returns turn
-      and found.turn(amount, start) returns plain {
-    settles_in_a_notch(found, plain.angle, amount, count, turn.angle)
-  }
-}
-
-// A shape that has settled stays where it is, if it's turned by 0 with the same notches.
-pub proof fn settled_shape_stays(found: Swing, amount: F64, count: Int, start: F64) {
-  require 1 <= count <= 1_000_000
-
-  claim if found.turn_to_notch(amount, count, start) returns turn {
-    found.turn_to_notch(0.0, count, turn.angle) returns again and is_full(again, turn.angle)
-  }
-
-  if found.turn_to_notch(amount, count, start) returns turn
-      and found.turn(amount, start) returns plain {
-    free_start_stays(found, turn.angle)
-    if found.turn(0.0, turn.angle) returns still {
-      settles_once(found, plain.angle, amount, count, still.angle)
-    }
   }
 }

@@ -1,4 +1,5 @@
-// The steps that show how near a start is to the angle that it counts as.
+// The steps that show how near a start is to the angle that it counts as, and where a turn from it
+// ends.
 
 part of swing
 
@@ -62,4 +63,16 @@ proof fn standing_still(found: Swing, start: F64) {
   range = found.range_with(from) else return
   prove range.has(from)
   prove from + 0.0 == from
+}
+
+proof fn full_turn_leaves(low: F64, high: F64, start: F64, amount: F64) {
+  require low <= start <= high and high < low + tau and high - tau < low
+  require amount.is_finite()
+
+  claim if amount >= tau { start + amount > high }
+  claim if amount <= -tau { start + amount < low }
+
+  prove low.is_finite() and high.is_finite() and start.is_finite()
+  prove high - tau == high + -tau
+  prove low + tau <= start + tau and start + -tau <= high + -tau
 }

@@ -13,7 +13,7 @@ fn Swing.from_marks(scene: Scene, marks: [Mark]) -> Swing {
     any free_arcs: List<Arc> {
       are_free(free_arcs, scene, marks) and any rounded: List<Range> {
         ranges.are_rounded(rounded, free_arcs, scene, marks) and any opened: List<Range> {
-          seam.are_opened(opened, rounded) and seam.are_from_zero(listed, opened)
+          seam.are_opened(opened, rounded) and starts.are_from_zero(listed, opened)
         }
       }
     }
@@ -32,7 +32,7 @@ fn Swing.from_marks(scene: Scene, marks: [Mark]) -> Swing {
   only_near = Set.of(at_start.map(cause => cause.obstacle)).difference(overlapped)
   Swing {
     free: if between is some(listed) {
-      :ranges(seam.from_zero(seam.opened(ranges.from_arcs(scene, marks, listed))))
+      :ranges(starts.from_zero(seam.opened(ranges.from_arcs(scene, marks, listed))))
     } else {
       :everywhere
     },

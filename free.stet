@@ -61,6 +61,10 @@ pub spec fn are_apart(ranges: [Range]) -> Bool {
   }
 }
 
+pub spec fn range_with(ranges: [Range], angle: F64) -> Range? {
+  ranges.first_where(range => range.low.angle <= angle <= range.high.angle)
+}
+
 pub spec fn has_zero(ranges: [Range]) -> Bool {
   ranges.size > 0 and ranges[0].low.angle <= 0.0 <= ranges[0].high.angle
 }

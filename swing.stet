@@ -19,11 +19,12 @@ import ./geometry/meeting
 import ./geometry/polygon
 import ./input
 import ./notches { NotchCount, beside, is_notch }
+import ./starts { Place, notch_in, place_among, reached }
 import ./sweep/arcs { Arc }
 import ./sweep/events { Mark, Scene }
 import ./sweep/overlaps
 import ./sweep/ranges
-import ./sweep/seam { almost_tau, start_tolerance }
+import ./sweep/seam { almost_tau }
 import ./sweep/spans { Span, covers }
 
 // A coordinate means exactly the decimal that it prints as.
@@ -70,7 +71,7 @@ pub type Swing {
   // The ranges are in rising order, and no angle is listed twice, even a whole turn apart.
   claim if @free is :ranges(listed) { free.are_apart(listed) and free.are_within_a_turn(listed) }
   // Each ends from 0 to just before a full turn, unless a start of 0 counts as a stop just below 0.
-  claim if @free is :ranges(listed) { seam.begin_at_zero(listed) }
+  claim if @free is :ranges(listed) { starts.begin_at_zero(listed) }
   // Angle 0 is free, and is in the first range, just if neither list names an obstacle.
   claim (@overlapping.is_empty() and @too_close.is_empty()) == match @free {
     :everywhere => true
@@ -100,7 +101,7 @@ pub fn Swing.first_stop(self, direction: Direction, start: F64 = 0.0) -> Stop? f
 
   if not start.is_finite() { fail :angle_not_finite }
   :ranges(listed) = @free else return none
-  (index, _) = place_among(listed, start)
+  Place { index, .. } = place_among(listed, start) else fail :starts_in_overlap
   match direction {
     :clockwise => listed[index].low
     :counterclockwise => listed[index].high
@@ -148,7 +149,7 @@ pub fn Swing.turn(self, amount: F64, start: F64 = 0.0) -> Turn fails Refused {
 
   if not (start + amount).is_finite() { fail :angle_not_finite }
   :ranges(listed) = @free else return Turn { angle: start + amount, stopped_by: [] }
-  (index, listed_start) = place_among(listed, start)
+  Place { index, angle: listed_start } = place_among(listed, start) else fail :starts_in_overlap
   Range { low, high } = listed[index]
   target = listed_start + amount
   proof full_turn_leaves(low.angle, high.angle, listed_start, amount)
@@ -187,82 +188,7 @@ pub fn Swing.turn_to_notch(self, amount: F64, notches: Int, start: F64 = 0.0) ->
   :ranges(listed) = @free else return Turn { angle: nearer, stopped_by }
 
   // The end is in the range, so if neither notch beside it is, then no notch is.
-  (index, _) = place_among(listed, end)
-  angle = @notch_in(listed[index], nearer) else @notch_in(listed[index], other) else end
+  Place { index, .. } = place_among(listed, end) else never
+  angle = notch_in(listed, index, nearer) else notch_in(listed, index, other) else end
   Turn { angle, stopped_by }
-}
-
-// Returns the angle that a notch has in one range, or none if it's out of that range's reach. A
-// notch counts as a stop just as a start does. So rounding can't cost a handle the notch at its end
-// stop, and a notch at a thin obstacle doesn't get an angle on each side.
-fn Swing.notch_in(self, range: Range, notch: F64) -> F64? {
-  proved require @free is :ranges(listed)
-    and any i in 0..listed.size { identical(listed[i], range) }
-
-  claim identical(result, @reached(range, notch))
-  claim if result is some(angle) { range.has(angle) }
-
-  if range.has(notch) { return notch }
-  stop = if notch < range.low.angle { range.low.angle } else { range.high.angle }
-  if not (stop - notch).abs() <= start_tolerance { return none }
-  counted = @turn(0.0, start: notch) catch _ { return none }
-  proof standing_still(self, notch)
-  prove counted.angle == @counted_angle(notch)
-  if counted.angle == stop { stop } else { none }
-}
-
-// Returns which range an angle is in, and the angle as that range has it, which may differ by some
-// whole turns. An angle that counts as a stop gets that stop's range and angle.
-fn place_among(listed: [Range], angle: F64) -> (Size, F64) fails Refused {
-  proved require free.are_apart(listed) and seam.begin_at_zero(listed)
-
-  claim if succeeds { result.0 < listed.size and listed[result.0].has(result.1) }
-
-  if listed.find_where(range => range.has(angle)) is some(index) { return (index, angle) }
-
-  // Unlike `floor_mod`, `%` never rounds, so an angle that's just below 0 doesn't become 0.
-  rest = angle % tau
-  across_zero = if rest < 0.0 { min(rest + tau, almost_tau) } else { max(rest - tau, -almost_tau) }
-  for same in [rest, across_zero] {
-    if listed.find_where(range => range.has(same)) is some(index) { return (index, same) }
-  }
-
-  only_stop_near(listed, min(rest, across_zero), max(rest, across_zero))
-    else fail :starts_in_overlap
-}
-
-// Returns the range and the angle of the stop that a start in an overlap counts as. The start is
-// given on both sides of 0, a whole turn apart. Distances are measured through the overlap, so the
-// far end of a narrow range isn't near.
-fn only_stop_near(listed: [Range], below_zero: F64, angle: F64) -> (Size, F64)? {
-  proved require free.are_apart(listed) and seam.begin_at_zero(listed)
-  proved require every range in listed { not range.has(angle) }
-
-  claim match result {
-    some((index, stop)) => index < listed.size
-      and listed[index].has(stop)
-      and identical(counted_stop(listed, below_zero, angle), some(stop))
-    none => counted_stop(listed, below_zero, angle) is none
-  }
-
-  if listed.is_empty() { return none }
-
-  // If the first range ends below 0, then 0 counts as that stop, and this start is nearer still.
-  if listed[0].high.angle < below_zero < 0.0 { return (0, listed[0].high.angle) }
-  last = listed.size - 1
-  (behind, past) = match listed.find_last_where(range => range.high.angle < angle) {
-    some(index) => (index, angle - listed[index].high.angle)
-    none => (last, angle + (tau - listed[last].high.angle))
-  }
-
-  (ahead, short) = match listed.find_where(range => angle < range.low.angle) {
-    some(index) => (index, listed[index].low.angle - angle)
-    none => (0, listed[0].low.angle - below_zero)
-  }
-
-  match (past <= start_tolerance, short <= start_tolerance) {
-    (true, false) => (behind, listed[behind].high.angle)
-    (false, true) => (ahead, listed[ahead].low.angle)
-    (true, true) | (false, false) => none
-  }
 }

@@ -11,17 +11,17 @@ pub proof fn start_stays_near(found: Swing, start: F64) {
   claim from == start or is_whole_turns_from(from, start % tau)
 
   :ranges(listed) = found.free else {
-    across_zero_is_near(start % tau, found.listed_angle(start))
+    across_zero_is_near(start % tau, starts.listed_angle(found.listed(), start))
     return
   }
 
-  (rest, angle) = (start % tau, found.listed_angle(start))
+  (rest, angle) = (start % tau, starts.listed_angle(found.listed(), start))
   if found.range_with(start) is not none { return }
   if found.range_with(rest) is not none { return }
   across_zero_is_near(rest, angle)
   if found.range_with(angle) is not none { return }
   (below, above) = (min(rest, angle), max(rest, angle))
-  stop = counted_stop(listed, below, above) else return
+  stop = starts.counted_stop(listed, below, above) else return
   prove not listed[0].has(below)
   stop_is_near(listed, below, above, stop)
   laps_add_up(rest, angle, stop)

@@ -19,7 +19,8 @@ proof fn only_range_with(found: Swing, one: F64, other: F64) {
 }
 
 proof fn reached_stands_for(found: Swing, end: F64, notch: F64, angle: F64) {
-  claim if found.range_with(end) is some(range) and found.reached(range, notch) == some(angle) {
+  claim if found.range_with(end) is some(range)
+      and reached(found.listed(), range, notch) == some(angle) {
     range.has(angle) and found.stands_for(angle, notch)
   }
 
@@ -37,8 +38,8 @@ proof fn settles_in_a_notch(found: Swing, end: F64, amount: F64, count: NotchCou
   reached_stands_for(found, end, other, angle)
   prove range.has(angle)
   only_range_with(found, end, angle)
-  if found.reached(range, nearer) is not none { return }
-  if found.reached(range, other) is not none { return }
+  if reached(found.listed(), range, nearer) is not none { return }
+  if reached(found.listed(), range, other) is not none { return }
 
   // Any notch in the range would have one of those two between it and the end.
   prove every notch: F64 { not (is_notch(notch, count) and range.has(notch)) }
@@ -59,12 +60,12 @@ proof fn settles_once(found: Swing, end: F64, amount: F64, count: NotchCount, an
   reached_stands_for(found, end, other, angle)
   prove range.has(angle)
   only_range_with(found, end, angle)
-  if found.reached(range, nearer) is not none {
+  if reached(found.listed(), range, nearer) is not none {
     stays_in(found, range, nearer, count, angle)
     return
   }
 
-  if found.reached(range, other) is not none {
+  if reached(found.listed(), range, other) is not none {
     stays_in(found, range, other, count, angle)
     return
   }
@@ -77,7 +78,7 @@ proof fn settles_once(found: Swing, end: F64, amount: F64, count: NotchCount, an
 proof fn stays_in(found: Swing, range: Range, notch: F64, count: NotchCount, angle: F64) {
   require identical(found.range_with(angle), some(range)) and angle.is_finite()
   require is_notch(notch, count) and not identical(notch, -0.0)
-  require found.reached(range, notch) == some(angle) and found.stands_for(angle, notch)
+  require reached(found.listed(), range, notch) == some(angle) and found.stands_for(angle, notch)
 
   claim found.settled(angle, 0.0, count) == angle
 

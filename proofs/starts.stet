@@ -4,7 +4,7 @@
 part of swing
 
 proof fn across_zero_is_near(rest: F64, angle: F64) {
-  require rest.abs() < tau and angle == other_side_of_zero(rest)
+  require rest.abs() < tau and angle == starts.other_side_of_zero(rest)
 
   claim is_whole_turns_from(angle, rest)
   claim min(rest, angle) < 0.0 <= max(rest, angle)
@@ -19,15 +19,15 @@ spec fn is_beside(stop: F64, below: F64, above: F64) -> Bool {
 }
 
 proof fn stop_is_near(listed: [Range], below: F64, above: F64, stop: F64) {
-  require seam.begin_at_zero(listed) and below < 0.0 <= above
+  require starts.begin_at_zero(listed) and below < 0.0 <= above
   require listed.size > 0 and not listed[0].has(below)
-  require identical(counted_stop(listed, below, above), some(stop))
+  require identical(starts.counted_stop(listed, below, above), some(stop))
 
   claim is_beside(stop, below, above)
 }
 
 proof fn laps_add_up(rest: F64, angle: F64, stop: F64) {
-  require rest.abs() < tau and angle == other_side_of_zero(rest)
+  require rest.abs() < tau and angle == starts.other_side_of_zero(rest)
   require is_beside(stop, min(rest, angle), max(rest, angle))
 
   claim is_whole_turns_from(stop, rest)
@@ -41,28 +41,19 @@ proof fn zero_stays_near(found: Swing, start: F64) {
   :ranges(listed) = found.free else return
   if found.range_with(start) is not none { return }
   prove start % tau == 0.0
-  prove other_side_of_zero(start % tau) == -almost_tau
+  prove starts.other_side_of_zero(start % tau) == -almost_tau
   prove not listed[0].has(start)
   prove found.range_with(-almost_tau) is none
-  prove found.listed_angle(start) == -almost_tau
-  prove if counted_stop(listed, -almost_tau, start % tau) is some(stop) { stop.abs() <= 1e-9 }
+  prove starts.listed_angle(found.listed(), start) == -almost_tau
+  prove if starts.counted_stop(listed, -almost_tau, start % tau) is some(stop) {
+    stop.abs() <= 1e-9
+  }
 }
 
 proof fn sum_is_near(from: F64, amount: F64) {
   require from.abs() <= 1e-9 and (from + amount).abs() <= 7.0
 
   claim is_near(from + amount, amount)
-}
-
-proof fn standing_still(found: Swing, start: F64) {
-  require found.free is :ranges(_) and start.is_finite()
-
-  claim if found.turn(0.0, start) returns turn { turn.angle == found.counted_angle(start) }
-
-  from = found.counted_angle(start)
-  range = found.range_with(from) else return
-  prove range.has(from)
-  prove from + 0.0 == from
 }
 
 proof fn full_turn_leaves(low: F64, high: F64, start: F64, amount: F64) {

@@ -12,8 +12,8 @@ fn Swing.from_marks(scene: Scene, marks: [Mark]) -> Swing {
   claim if result.free is :ranges(listed) {
     any free_arcs: List<Arc> {
       are_free(free_arcs, scene, marks) and any rounded: List<Range> {
-        ranges.are_rounded(rounded, free_arcs, scene, marks) and any opened: List<Range> {
-          seam.are_opened(opened, rounded) and starts.are_from_zero(listed, opened)
+        ranges.are_rounded(rounded, free_arcs, scene, marks) and any trimmed: List<Range> {
+          seam.are_trimmed(trimmed, rounded) and starts.has_range_of_zero_first(listed, trimmed)
         }
       }
     }
@@ -32,7 +32,8 @@ fn Swing.from_marks(scene: Scene, marks: [Mark]) -> Swing {
   only_near = Set.of(at_start.map(cause => cause.obstacle)).difference(overlapped)
   Swing {
     free: if between is some(listed) {
-      :ranges(starts.from_zero(seam.opened(ranges.from_arcs(scene, marks, listed))))
+      trimmed = seam.trimmed_to_one_turn(ranges.from_arcs(scene, marks, listed))
+      :ranges(starts.with_range_of_zero_first(trimmed))
     } else {
       :everywhere
     },

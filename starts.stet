@@ -17,7 +17,7 @@ pub data Place { index: Size, angle: F64 }
 // Returns where a start is, which may be some whole turns from how it's given, or the place of the
 // stop that it counts as.
 pub fn place_among(listed: [Range], start: F64) -> Place? {
-  proved require are_apart(listed) and begin_at_zero(listed)
+  proved require are_apart(listed) and suit_a_start_of_zero(listed)
 
   spec counted = counted_angle(listed, start)
   claim match result {
@@ -43,7 +43,7 @@ fn free_place(listed: [Range], angle: F64) -> Place? {
 // whole turn apart. Distances are measured through the overlap, so the far end of a narrow range
 // isn't near.
 fn only_stop_near(listed: [Range], below_zero: F64, above_zero: F64) -> Place? {
-  proved require are_apart(listed) and begin_at_zero(listed)
+  proved require are_apart(listed) and suit_a_start_of_zero(listed)
   proved require every range in listed { not range.has(below_zero) and not range.has(above_zero) }
 
   claim match result {
@@ -87,7 +87,7 @@ fn only_stop_near(listed: [Range], below_zero: F64, above_zero: F64) -> Place? {
 // notch counts as a stop just as a start does. So rounding can't cost a handle the notch at its end
 // stop, and a notch at a thin obstacle doesn't get an angle on each side.
 pub fn notch_in(listed: [Range], index: Size, notch: F64) -> F64? {
-  proved require are_apart(listed) and begin_at_zero(listed) and index < listed.size
+  proved require are_apart(listed) and suit_a_start_of_zero(listed) and index < listed.size
 
   claim identical(result, reached(listed, listed[index], notch))
   claim if result is some(angle) { listed[index].has(angle) }
@@ -101,12 +101,12 @@ pub fn notch_in(listed: [Range], index: Size, notch: F64) -> F64? {
 }
 
 // If a start of 0 counts as the last range's high stop, moves that range a whole turn back.
-pub fn from_zero(take ranges: List<Range>) -> List<Range> {
+pub fn with_range_of_zero_first(take ranges: List<Range>) -> List<Range> {
   proved require are_apart(ranges) and are_within_a_turn(ranges) and end_in_first_turn(ranges)
 
-  claim are_apart(result) and are_within_a_turn(result) and begin_at_zero(result)
+  claim are_apart(result) and are_within_a_turn(result) and suit_a_start_of_zero(result)
   claim has_zero(result) == has_zero(old ranges)
-  claim are_from_zero(result, old ranges)
+  claim has_range_of_zero_first(result, old ranges)
 
   last = ranges.size - 1
   is_just_below_zero =
@@ -197,7 +197,7 @@ pub spec fn reached(listed: [Range], range: Range, notch: F64) -> F64? {
 // Each range ends from 0 to just before a full turn, and a start of 0 doesn't count as a stop
 // that's a whole turn away. So the first may end just below 0, but only if a start of 0 counts as
 // that stop.
-pub spec fn begin_at_zero(ranges: [Range]) -> Bool {
+pub spec fn suit_a_start_of_zero(ranges: [Range]) -> Bool {
   if ranges.size == 0 { return true }
   first = ranges[0]
   (every range in ranges { range.high.angle < tau })
@@ -217,7 +217,7 @@ spec fn is_a_turn_out(ranges: [Range]) -> Bool {
 
 // No range changes but one that's a turn out. That comes first, a whole turn back, with its
 // contacts.
-pub spec fn are_from_zero(after: [Range], before: [Range]) -> Bool {
+pub spec fn has_range_of_zero_first(after: [Range], before: [Range]) -> Bool {
   if not is_a_turn_out(before) { return identical(after, before) }
   last = before[before.size - 1]
   after.size == before.size

@@ -71,7 +71,7 @@ pub type Swing {
   // The ranges are in rising order, and no angle is listed twice, even a whole turn apart.
   claim if @free is :ranges(listed) { free.are_apart(listed) and free.are_within_a_turn(listed) }
   // Each ends from 0 to just before a full turn, unless a start of 0 counts as a stop just below 0.
-  claim if @free is :ranges(listed) { starts.begin_at_zero(listed) }
+  claim if @free is :ranges(listed) { starts.suit_a_start_of_zero(listed) }
   // Angle 0 is free, and is in the first range, just if neither list names an obstacle.
   claim (@overlapping.is_empty() and @too_close.is_empty()) == match @free {
     :everywhere => true

@@ -43,7 +43,7 @@ pub fn Spacing.approaches(
   var approaches = List<Approach>()
   for corner_of in Body.all {
     (own, other) = @outlines(corner_of)
-    as_seen = overlapped.map(run => if corner_of is :shape { run } else { run.mirrored() })
+    as_seen = overlapped.map(one => if corner_of is :shape { one } else { one.mirrored() })
     for Candidate { corner, edge } in candidates.near(own, other, @gap, as_seen, crowd) {
       around = @margin(other, edge)
       entries = around.entries(own.edges[corner].start_radius)
@@ -56,7 +56,7 @@ pub fn Spacing.approaches(
 }
 
 // Returns how far the shape has turned when the approach happens.
-pub fn Spacing.rotation(self, approach: Approach) -> Angle {
+pub fn Spacing.angle(self, approach: Approach) -> Angle {
   proved require @has(approach)
 
   (own, other) = @outlines(approach.corner_of)

@@ -10,7 +10,7 @@ fn blocking(shape: [Point], obstacle: [Point], gap: F64, direction: Direction) -
   length = units.measure(gap)
   spacing = Spacing { shape: moving, obstacle: fixed, gap: length }
   (try spacing.approaches()).filter(one => one.blocks(direction)).map(one => {
-    degrees = spacing.rotation(one).radians().to_degrees().round_to(2)
+    degrees = spacing.angle(one).radians().to_degrees().round_to(2)
     "{one.corner_of} {one.corner} near {one.edge} at {degrees}"
   })
 }

@@ -45,7 +45,7 @@ pub fn touching(shape: Outline, obstacle: Outline, crowd: u32) -> Touching {
 
     if sieve.is_full() { break }
     for own in farthest_at(reaching, moving) {
-      for run in moving[own].crossings(fixed[edge]) { sieve.add((own, edge), run) }
+      for estimate in moving[own].crossings(fixed[edge]) { sieve.add((own, edge), estimate) }
     }
   }
 
@@ -54,7 +54,7 @@ pub fn touching(shape: Outline, obstacle: Outline, crowd: u32) -> Touching {
 
     if sieve.is_full() { break }
     for own in farthest_at(reaching, fixed) {
-      for run in moving[edge].crossings(fixed[own]) { sieve.add((edge, own), run) }
+      for estimate in moving[edge].crossings(fixed[own]) { sieve.add((edge, own), estimate) }
     }
   }
 
@@ -127,13 +127,15 @@ pub fn near(
   ruler = Ruler(own, other)
   (corners, edges, width) = (ruler.sketch(own), ruler.sketch(other), ruler.gap(gap))
   var sieve = Sieve()
-  for run in overlapped { sieve.add(none, run) }
+  for estimate in overlapped { sieve.add(none, estimate) }
   for (edge, reaching) in in_reach {
     invariant keeps_only(sieve, own, other)
 
     if sieve.is_full() { break }
     for corner in reaching {
-      for run in corners[corner].too_near(edges[edge], width) { sieve.add((corner, edge), run) }
+      for estimate in corners[corner].too_near(edges[edge], width) {
+        sieve.add((corner, edge), estimate)
+      }
     }
   }
 

@@ -38,8 +38,8 @@ pub fn Sieve.new() -> Sieve {
   Sieve { kept: [], blocked: [], limit: 0 }
 }
 
-// A pair may be added many times, once for each run of angles that it blocks. A run with no pair is
-// one that something else is known to block.
+// A pair may be added many times, once for each of its estimates. An estimate with no pair has
+// angles that something else is known to block.
 pub fn Sieve.add(edit self, parts: Parts?, estimate: Estimate) {
   // Every angle that a pair may block is accounted for, and stays so.
   claim every tick in 0..full_turn { not estimate.may_have(tick) or @accounts_for(parts, tick) }
@@ -90,11 +90,11 @@ pub fn Sieve.is_full(self) -> Bool {
   is_covered(on_lap(0, full_turn), @blocked)
 }
 
-// Returns the pairs that are kept, and the runs that are surely blocked.
+// Returns the pairs that are kept, and the angles that are surely blocked.
 pub fn Sieve.finish(take self) -> (Set<Parts>, List<Estimate>) {
   claim every parts in result.0 { (old self).keeps(parts) }
-  claim every run in result.1 {
-    every tick in run.low..run.high { is_sure(tick, old @kept) }
+  claim every sure in result.1 {
+    every tick in sure.low..sure.high { is_sure(tick, old @kept) }
   }
 
   // Whatever a dropped pair may block, a kept one surely does, or something else was known to.
@@ -116,7 +116,7 @@ pub fn Sieve.finish(take self) -> (Set<Parts>, List<Estimate>) {
     }
   }
 
-  (pairs, @blocked.map(run => Estimate { low: run.start, high: run.end, slack: 0 }))
+  (pairs, @blocked.map(sure => Estimate { low: sure.start, high: sure.end, slack: 0 }))
 }
 
 fn Sieve.thin(edit self) {

@@ -120,16 +120,16 @@ fn Line.reversed(self) -> Line {
 pub fn Stroke.is_farthest_at_start(self) -> Bool { @start.radius >= @end.radius }
 pub fn Stroke.is_farthest_at_end(self) -> Bool { @end.radius >= @start.radius }
 
-// Returns where one stroke meets another as it turns. The two cross all through each run, and only
-// touch at the runs' ends.
+// Returns where one stroke meets another as it turns. The two cross all through each estimate, and
+// only touch at its ends.
 //
 // For each circle that meets two legs, one angle brings them together on it. That angle only rises
-// or only falls as the circle grows, so the least and the greatest circle give the run's ends.
+// or only falls as the circle grows, so the least and the greatest circle give the two ends.
 pub fn Stroke.crossings(self, fixed: Stroke) -> List<Estimate> {
   near = max(@near, fixed.near)
   (own_near, fixed_near) = (beyond(@line.offset, near), beyond(fixed.line.offset, near))
   between = fixed.line.normal - @line.normal
-  var runs = List<Estimate>()
+  var estimates = List<Estimate>()
   for leg in @legs {
     for other in fixed.legs {
       if near > min(leg.far, other.far) { continue }
@@ -142,22 +142,22 @@ pub fn Stroke.crossings(self, fixed: Stroke) -> List<Estimate> {
       one = between + other.side * fixed_near - leg.side * own_near
       two = between + other.side * fixed_far - leg.side * own_far
       slack = slack_at(near, own_far.abs() + fixed_far.abs())
-      runs.push(Estimate { low: min(one, two), high: max(one, two), slack })
+      estimates.push(Estimate { low: min(one, two), high: max(one, two), slack })
     }
   }
 
-  runs
+  estimates
 }
 
 // Returns where the corner that starts one stroke is less than the gap from another. The angles are
-// the corner's own turn, and there are up to six runs of them, which may overlap.
+// the corner's own turn, and there are up to six estimates, which may overlap.
 pub fn Stroke.too_near(self, edge: Stroke, gap: Gap) -> List<Estimate> {
-  var runs: List<Estimate> = [
+  var estimates: List<Estimate> = [
     @start.near_corner(edge.start, gap),
     @start.near_corner(edge.end, gap),
   ]
-  for line in [edge.line, edge.line.reversed()] { @start.beside(line, gap, edit runs) }
-  runs
+  for line in [edge.line, edge.line.reversed()] { @start.beside(line, gap, edit estimates) }
+  estimates
 }
 
 fn Corner.near_corner(self, other: Corner, gap: Gap) -> Estimate {
@@ -169,9 +169,9 @@ fn Corner.near_corner(self, other: Corner, gap: Gap) -> Estimate {
   around(other.direction - @direction, -spread, spread, min(@radius, other.radius))
 }
 
-// Adds the runs where a corner is within the gap of a line and between the edge's ends, on the half
-// of its circle that faces along the normal.
-fn Corner.beside(self, line: Line, gap: Gap, edit runs: List<Estimate>) {
+// Adds the angles where a corner is within the gap of a line and between the edge's ends, on the
+// half of its circle that faces along the normal.
+fn Corner.beside(self, line: Line, gap: Gap, edit estimates: List<Estimate>) {
   if line.offset + gap.units < 0 { return }
   (entered, passed) =
     (beyond(line.offset - gap.units, @radius), beyond(line.offset + gap.units, @radius))
@@ -179,10 +179,10 @@ fn Corner.beside(self, line: Line, gap: Gap, edit runs: List<Estimate>) {
   high = min(entered, level_with(line.to, @radius))
   middle = line.normal - @direction
   if passed < 0 {
-    runs.push(around(middle, low, high, @radius))
+    estimates.push(around(middle, low, high, @radius))
   } else {
-    runs.push(around(middle, low, min(high, -passed), @radius))
-    runs.push(around(middle, max(low, passed), high, @radius))
+    estimates.push(around(middle, low, min(high, -passed), @radius))
+    estimates.push(around(middle, max(low, passed), high, @radius))
   }
 }
 
@@ -202,7 +202,7 @@ fn level_with(along: Units, radius: Units) -> Spread {
   if along < 0 { -angle } else { angle }
 }
 
-// Returns how far a circle runs beyond a line, each way from the line's normal.
+// Returns how far a circle goes beyond a line, each way from the line's normal.
 fn beyond(offset: i128, radius: Units) -> Spread {
   proved require -2 * longest <= offset <= 2 * longest
 

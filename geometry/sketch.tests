@@ -42,9 +42,10 @@ fn Estimate.has(self, tick: Int, slacks: Int) -> Bool {
 }
 
 // An exact angle where blocking begins or ends is one that may be blocked, and isn't sure to be.
-fn is_at_an_end(angle: Angle, runs: [Estimate]) -> Bool {
+fn is_at_an_end(angle: Angle, estimates: [Estimate]) -> Bool {
   tick = ticks_in(angle)
-  runs.any(run => run.has(tick, 1)) and not runs.any(run => run.has(tick, -1))
+  estimates.any(estimate => estimate.has(tick, 1))
+    and not estimates.any(estimate => estimate.has(tick, -1))
 }
 
 // Its corners are small whole numbers, or close to a circle, or of wildly different sizes.
@@ -96,10 +97,10 @@ test "every approach is at the end of an estimate" {
     (spacing, ruler) = (Spacing { shape, obstacle, gap }, Ruler(shape, obstacle))
     for near in spacing.approaches(crowd: u32.max_value()) else [] {
       (own, opposing) = spacing.outlines(near.corner_of)
-      runs =
+      estimates =
         ruler.sketch(own)[near.corner].too_near(ruler.sketch(opposing)[near.edge], ruler.gap(gap))
-      turn = spacing.rotation(near)
-      expect is_at_an_end(if near.corner_of is :shape { turn } else { turn.inverse() }, runs)
+      turn = spacing.angle(near)
+      expect is_at_an_end(if near.corner_of is :shape { turn } else { turn.inverse() }, estimates)
       count += 1
     }
   }

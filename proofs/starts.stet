@@ -19,7 +19,7 @@ spec fn is_beside(stop: F64, below: F64, above: F64) -> Bool {
 }
 
 proof fn stop_is_near(listed: [Range], below: F64, above: F64, stop: F64) {
-  require starts.begin_at_zero(listed) and below < 0.0 <= above
+  require starts.suit_a_start_of_zero(listed) and below < 0.0 <= above
   require listed.size > 0 and not listed[0].has(below)
   require identical(starts.counted_stop(listed, below, above), some(stop))
 

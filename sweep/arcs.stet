@@ -1,4 +1,4 @@
-// Finds the runs of marks that no overlap covers, going around the circle.
+// Finds the arcs that no overlap covers, going around the circle.
 
 import ./spans { Span, covers }
 
@@ -17,29 +17,30 @@ pub fn between(overlaps: [Span], mark_count: Size) -> List<Arc>? {
   claim if result is some(arcs) { has_zero(arcs) != covers(overlaps, 0) }
 
   full_turn = 2 * mark_count
-  gaps = spans.gaps(overlaps, full_turn)
-  if gaps == [Span { start: 0, end: full_turn }] { return none }
+  openings = spans.uncovered(overlaps, full_turn)
+  if openings == [Span { start: 0, end: full_turn }] { return none }
 
-  // A gap that reaches the end of the turn carries on as the first gap.
-  wraps = gaps.last() is some(last) and last.end == full_turn
-  count = if wraps { gaps.size - 1 } else { gaps.size }
+  // An opening that reaches the end of the turn carries on as the first opening.
+  wraps = openings.last() is some(last) and last.end == full_turn
+  count = if wraps { openings.size - 1 } else { openings.size }
   arcs = List.filled_by(count, i => {
-    start = if wraps and gaps[i].start == 0 { gaps[count].start } else { gaps[i].start }
-    Arc { first: start / 2, last: (gaps[i].end - 1) / 2 }
+    start = if wraps and openings[i].start == 0 { openings[count].start } else { openings[i].start }
+    Arc { first: start / 2, last: (openings[i].end - 1) / 2 }
   })
 
-  // Overlaps end at marks, so each gap starts at one. If they have room, each ends just after one.
-  prove every gap in gaps { gap.start % 2 == 0 }
-  prove every i in 0..count { gaps[i].end < full_turn }
+  // Overlaps end at marks, so each opening starts at one. If they have room, each ends just after
+  // one.
+  prove every opening in openings { opening.start % 2 == 0 }
+  prove every i in 0..count { openings[i].end < full_turn }
   prove if has_room(overlaps, full_turn) {
     are_complete(arcs, overlaps, full_turn) and are_longest(arcs, overlaps, full_turn)
   } by {
-    prove every i in 0..count { gaps[i].end % 2 == 1 }
+    prove every i in 0..count { openings[i].end % 2 == 1 }
     prove wraps != covers(overlaps, full_turn - 1)
     prove not wraps or not covers(overlaps, 0)
-    prove not wraps or (gaps[0].start == 0 and count > 0 and arcs[0].first > arcs[0].last)
-    prove every i, gap in gaps {
-      every position in gap.start..gap.end {
+    prove not wraps or (openings[0].start == 0 and count > 0 and arcs[0].first > arcs[0].last)
+    prove every i, opening in openings {
+      every position in opening.start..opening.end {
         arcs[if i < count { i } else { 0 }].has(position)
       }
     }

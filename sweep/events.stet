@@ -54,12 +54,12 @@ pub fn Scene.spacing(self, obstacle: Size) -> Spacing {
   Spacing { shape: @shape, obstacle: @obstacles[obstacle], gap: @gaps[obstacle] }
 }
 
-pub fn Scene.rotation(self, event: Event) -> Angle {
+pub fn Scene.angle(self, event: Event) -> Angle {
   proved require @has(event)
 
   match event.kind {
     :touch(at, _) => :simple(@pair(event.obstacle).rotation(at))
-    :approach(near) => @spacing(event.obstacle).rotation(near)
+    :approach(near) => @spacing(event.obstacle).angle(near)
     :always_near => Angle.zero()
   }
 }
@@ -133,7 +133,7 @@ fn Scene.gap_events(self, obstacle: Size, overlapped: [Estimate], crowd: u32) ->
   found = spacing.approaches(overlapped, crowd)
     else return [Event { obstacle, kind: :always_near, radians: 0.0 }]
   found.map(near => {
-    Event { obstacle, kind: :approach(near), radians: spacing.rotation(near).radians() }
+    Event { obstacle, kind: :approach(near), radians: spacing.angle(near).radians() }
   })
 }
 
@@ -144,15 +144,14 @@ fn Scene.add_in_exact_order(self, events: [Event], edit marks: List<Mark>) {
   claim every event in events { is_marked(event, marks) }
   claim every event: Event { not is_marked(event, old marks) or is_marked(event, marks) }
 
-  rotations = events.map(event => @rotation(event))
+  angles = events.map(event => @angle(event))
   var order = List.filled_by(events.size, i => i)
-  order.sort_with((a, b) => rotations[a].compare(rotations[b]) < 0)
+  order.sort_with((a, b) => angles[a].compare(angles[b]) < 0)
 
   for place, i in order {
     invariant every done in 0..place { is_marked(events[order[done]], marks) }
 
-    is_tie = rotations[i].is_zero()
-      or (place > 0 and rotations[i].compare(rotations[order[place - 1]]) == 0)
+    is_tie = angles[i].is_zero() or (place > 0 and angles[i].compare(angles[order[place - 1]]) == 0)
     if is_tie { marks[marks.size - 1].push(events[i]) } else { marks.push([events[i]]) }
   }
 }

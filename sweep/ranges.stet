@@ -28,7 +28,7 @@ pub fn from_arcs(scene: Scene, marks: [Mark], arcs: [Arc]) -> List<Range> {
     var low = stop_at(scene, marks[arc.first], :clockwise)
     var high = stop_at(scene, marks[arc.last], :counterclockwise)
     low.angle = if arc.first > arc.last {
-      -scene.rotation(marks[arc.first][0]).inverse().radians()
+      -scene.angle(marks[arc.first][0]).inverse().radians()
     } else if arc.first == 0 {
       0.0
     } else {
@@ -69,7 +69,7 @@ spec fn is_rounded(range: Range, arc: Arc, previous_end: F64, scene: Scene, mark
   }
 
   is_low_right = if arc.first > arc.last {
-    range.low.angle == -scene.rotation(first[0]).inverse().radians()
+    range.low.angle == -scene.angle(first[0]).inverse().radians()
   } else if arc.first == 0 {
     range.low.angle == 0.0
   } else if first[0].radians > previous_end {

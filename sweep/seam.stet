@@ -10,12 +10,12 @@ import ../free { Range, Stop, are_apart, are_within_a_turn, has_zero }
 pub const almost_tau = tau.nextafter(0.0)
 
 // Moves the ends that are in the way, and leaves the others alone.
-pub fn opened(ranges: [Range]) -> List<Range> {
+pub fn trimmed_to_one_turn(ranges: [Range]) -> List<Range> {
   proved require are_apart(ranges) and every range in ranges { range.high.angle >= 0.0 }
 
   claim are_apart(result) and are_within_a_turn(result) and end_in_first_turn(result)
   claim has_zero(result) == has_zero(ranges)
-  claim are_opened(result, ranges)
+  claim are_trimmed(result, ranges)
 
   if ranges.is_empty() { return [] }
   earliest = earliest_start(min(ranges[ranges.size - 1].high.angle, floats_before_tau(1)))
@@ -55,7 +55,7 @@ pub spec fn end_in_first_turn(ranges: [Range]) -> Bool {
 
 // Each range keeps its contacts. An end only moves down if it's among the last floats before tau,
 // and only moves up if it's within rounding of a whole turn before the last range's end.
-pub spec fn are_opened(after: [Range], before: [Range]) -> Bool {
+pub spec fn are_trimmed(after: [Range], before: [Range]) -> Bool {
   after.size == before.size and every i in 0..before.size {
     latest = floats_before_tau(before.size - i)
     (low, old_low) = (after[i].low.angle, before[i].low.angle)

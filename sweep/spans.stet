@@ -5,23 +5,23 @@ pub data Span { start: Size, end: Size }
 
 pub fn Span.has(self, position: Int) -> Bool { @start <= position < @end }
 
-// Returns the runs of positions in 0..size that no span has. The spans may be in any order.
-pub fn gaps(spans: [Span], size: Size) -> List<Span> {
+// Returns the positions in 0..size that no span has, as spans. Those given may be in any order.
+pub fn uncovered(spans: [Span], size: Size) -> List<Span> {
   proved require every span in spans { span.start < size }
 
-  // No span is overlooked, however short it is, and no gap is either.
+  // No span is overlooked, however short it is, and no opening between two is either.
   claim every position in 0..size { covers(result, position) != covers(spans, position) }
 
-  // The gaps are in order, and each is as long as it can be.
-  claim every gap in result { gap.start < gap.end <= size }
+  // The openings are in order, and each is as long as it can be.
+  claim every opening in result { opening.start < opening.end <= size }
   claim every i in 1..result.size { result[i - 1].end < result[i].start }
-  claim every gap in result { gap.start == 0 or covers(spans, gap.start - 1) }
-  claim every gap in result { gap.end == size or covers(spans, gap.end) }
+  claim every opening in result { opening.start == 0 or covers(spans, opening.start - 1) }
+  claim every opening in result { opening.end == size or covers(spans, opening.end) }
 
-  runs(uncovered(spans, size))
+  spans_where(flag_uncovered(spans, size))
 }
 
-fn uncovered(spans: [Span], size: Size) -> List<Bool> {
+fn flag_uncovered(spans: [Span], size: Size) -> List<Bool> {
   proved require every span in spans { span.start < size }
 
   claim result.size == size
@@ -55,17 +55,17 @@ fn farthest_ends(spans: [Span], size: Size) -> List<Int> {
   ends
 }
 
-// Returns the runs of positions that are true.
-fn runs(flags: [Bool]) -> List<Span> {
+// Returns the positions that are true, as spans.
+fn spans_where(flags: [Bool]) -> List<Span> {
   claim every position, flag in flags { covers(result, position) == flag }
-  claim every run in result { run.start < run.end <= flags.size }
+  claim every span in result { span.start < span.end <= flags.size }
   claim every i in 1..result.size { result[i - 1].end < result[i].start }
 
   var found = List<Span>(), start = 0
   for position, flag in flags {
     invariant 0 <= start <= position and every open in start..position { flags[open] }
     invariant every done in 0..start { covers(found, done) == flags[done] }
-    invariant every run in found { run.start < run.end < start }
+    invariant every span in found { span.start < span.end < start }
 
     if flag { continue }
     if start < position { found.push(Span { start, end: position }) }

@@ -3,7 +3,8 @@
 
 part of swing
 
-fn Swing.from_marks(scene: Scene, marks: [Mark]) -> Swing {
+// This is `internal` for the tests of sifting, which choose how the marks are found.
+internal fn Swing.from_marks(scene: Scene, marks: [Mark]) -> Swing {
   proved require scene.has_marks(marks)
 
   // However thin an overlap is, it keeps the shape from spinning, and no range has it.

@@ -7,7 +7,7 @@ import ../exact/angle { Angle }
 import ../exact/grid { Length }
 import ../exact/position { Position }
 import ../free { Body }
-import ./candidates { Candidate, usual_crowd }
+import ./candidates { Candidate, Sifting }
 import ./margin { Entry, Margin }
 import ./meeting { Direction }
 import ./outline { Outline }
@@ -31,11 +31,7 @@ pub data Spacing { shape: read Outline, obstacle: read Outline, gap: read Length
 
 // Returns every approach in a full turn that matters, or none if it finds a corner that's too close
 // to an edge all the way. Those may be left out that are at angles where the two surely overlap.
-pub fn Spacing.approaches(
-  self,
-  overlapped: [Estimate] = [],
-  crowd: u32 = usual_crowd,
-) -> List<Approach>? {
+pub fn Spacing.approaches(self, overlapped: [Estimate], sifting: Sifting) -> List<Approach>? {
   claim if result is some(found) {
     every approach in found { @has(approach) }
   }
@@ -44,7 +40,7 @@ pub fn Spacing.approaches(
   for corner_of in Body.all {
     (own, other) = @outlines(corner_of)
     as_seen = overlapped.map(one => if corner_of is :shape { one } else { one.mirrored() })
-    for Candidate { corner, edge } in candidates.near(own, other, @gap, as_seen, crowd) {
+    for Candidate { corner, edge } in candidates.near(own, other, @gap, as_seen, sifting) {
       around = @margin(other, edge)
       entries = around.entries(own.edges[corner].start_radius)
       if entries.is_empty() and around.has(own.edges[corner].start.at) { return none }

@@ -9,7 +9,7 @@ fn blocking(shape: [Point], obstacle: [Point], gap: F64, direction: Direction) -
   fixed = Outline(polygon.vertices(obstacle, units))
   length = units.measure(gap)
   spacing = Spacing { shape: moving, obstacle: fixed, gap: length }
-  (try spacing.approaches()).filter(one => one.blocks(direction)).map(one => {
+  (try spacing.approaches([], :crowded)).filter(one => one.blocks(direction)).map(one => {
     degrees = spacing.angle(one).radians().to_degrees().round_to(2)
     "{one.corner_of} {one.corner} near {one.edge} at {degrees}"
   })

@@ -11,9 +11,21 @@ import ./outline { Outline }
 import ./sieve { Estimate, Parts, Sieve }
 import ./sketch { Ruler, Stroke }
 
+// Which outlines have their pairs sifted. That changes no answer, so the package only ever sifts
+// crowded ones. The other two cases are for the tests that check this.
+pub type Sifting = crowded | all | off
+
 // Pairs are crowded if there are at least this many for each edge of the two outlines. With fewer,
 // sketching the outlines could cost more than it saves.
-pub const usual_crowd = 4
+const crowd = 4.0
+
+fn Sifting.applies(self, pairs: F64, one: Outline, other: Outline) -> Bool {
+  match self {
+    :crowded => pairs >= crowd * F64(one.edges.size + other.edges.size)
+    :all => true
+    :off => false
+  }
+}
 
 // One outline's corner, and the other's edge.
 pub data Candidate { corner: Size, edge: Size }
@@ -28,11 +40,11 @@ pub data Touching {
   overlapped: List<Estimate> = [],
 }
 
-pub fn touching(shape: Outline, obstacle: Outline, crowd: u32) -> Touching {
+pub fn touching(shape: Outline, obstacle: Outline, sifting: Sifting) -> Touching {
   claim result.is_in(shape, obstacle)
 
   (by_shape, by_obstacle) = (obstacle.edges_met_by(shape), shape.edges_met_by(obstacle))
-  if not is_crowded(count(by_shape) + count(by_obstacle), shape, obstacle, crowd) {
+  if not sifting.applies(count(by_shape) + count(by_obstacle), shape, obstacle) {
     return Touching { of_shape: listed(by_shape), of_obstacle: listed(by_obstacle) }
   }
 
@@ -117,12 +129,12 @@ pub fn near(
   other: Outline,
   gap: Length,
   overlapped: [Estimate],
-  crowd: u32,
+  sifting: Sifting,
 ) -> List<Candidate> {
   claim are_in(result, own, other)
 
   in_reach = other.edges_near(own, gap)
-  if not is_crowded(count(in_reach), own, other, crowd) { return listed(in_reach) }
+  if not sifting.applies(count(in_reach), own, other) { return listed(in_reach) }
 
   ruler = Ruler(own, other)
   (corners, edges, width) = (ruler.sketch(own), ruler.sketch(other), ruler.gap(gap))
@@ -140,10 +152,6 @@ pub fn near(
   }
 
   sieve.finish().0.keys().map(((corner, edge)) => Candidate { corner, edge })
-}
-
-fn is_crowded(pairs: F64, one: Outline, other: Outline, crowd: u32) -> Bool {
-  pairs >= F64(crowd) * F64(one.edges.size + other.edges.size)
 }
 
 fn count(in_reach: [(Size, [Size])]) -> F64 { in_reach.sum(pair => F64(pair.1.size)) }

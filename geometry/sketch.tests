@@ -73,7 +73,7 @@ test "every touch is at the end of an estimate, for each pair of edges that it's
     (shape, obstacle) = (outline_of(one, units), outline_of(other, units)) catch _ { continue }
     (pair, ruler) = (Pair { shape, obstacle }, Ruler(shape, obstacle))
     (moving, fixed) = (ruler.sketch(shape), ruler.sketch(obstacle))
-    for touch in pair.touches(candidates.touching(shape, obstacle, u32.max_value())) {
+    for touch in pair.touches(candidates.touching(shape, obstacle, :off)) {
       turn = pair.rotation(touch)
       for (own, opposing) in pair.meeting(touch, turn).ray_pairs() {
         expect is_at_an_end(:simple(turn), moving[own.edge].crossings(fixed[opposing.edge]))
@@ -95,7 +95,7 @@ test "every approach is at the end of an estimate" {
     (shape, obstacle) = (outline_of(one, units), outline_of(other, units)) catch _ { continue }
     gap = units.measure([1e-40, 1e-16, 1e-3, 0.5, 1.0, 2.0][rng.below(6)])
     (spacing, ruler) = (Spacing { shape, obstacle, gap }, Ruler(shape, obstacle))
-    for near in spacing.approaches(crowd: u32.max_value()) else [] {
+    for near in spacing.approaches([], :off) else [] {
       (own, opposing) = spacing.outlines(near.corner_of)
       estimates =
         ruler.sketch(own)[near.corner].too_near(ruler.sketch(opposing)[near.edge], ruler.gap(gap))

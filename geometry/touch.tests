@@ -17,7 +17,7 @@ fn effects_at_start(shape_points: [Point], obstacle_points: [Point]) -> List<Eff
   shape = Outline(polygon.vertices(shape_points, Grid(origin, [])))
   obstacle = Outline(polygon.vertices(obstacle_points, Grid(origin, [])))
   pair = Pair { shape, obstacle }
-  chosen = candidates.touching(shape, obstacle, candidates.usual_crowd)
+  chosen = candidates.touching(shape, obstacle, :crowded)
   pair.touches(chosen).filter(touch => pair.rotation(touch).is_zero()).map(touch => {
     met = pair.meeting(touch, pair.rotation(touch))
     effect_of(met.overlaps(), met.blocks(:clockwise), met.blocks(:counterclockwise))

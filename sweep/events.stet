@@ -4,7 +4,7 @@ import ../exact/angle { Angle }
 import ../exact/grid { Grid, Length }
 import ../exact/rotation { Radians }
 import ../geometry/approach { Approach, Spacing }
-import ../geometry/candidates { usual_crowd }
+import ../geometry/candidates { Sifting }
 import ../geometry/meeting { Direction, Meeting }
 import ../geometry/outline { Outline }
 import ../geometry/sieve { Estimate }
@@ -20,6 +20,8 @@ pub data Scene {
   labels: List<Text>,
   gaps: List<Length>,
   grid: Grid,
+  // Only tests change this.
+  sifting: Sifting = :crowded,
 } where labels.size == obstacles.size and gaps.size == obstacles.size
 
 // An obstacle that has a corner and an edge too close at every angle has no approaches. In their
@@ -65,10 +67,10 @@ pub fn Scene.angle(self, event: Event) -> Angle {
 }
 
 // Returns the marks in counterclockwise order. The first is at angle 0, and only it may be empty.
-pub fn Scene.marks(self, crowd: u32 = usual_crowd) -> List<Mark> {
+pub fn Scene.marks(self) -> List<Mark> {
   claim @has_marks(result)
 
-  @in_order(@events(crowd))
+  @in_order(@events())
 }
 
 fn Scene.in_order(self, take events: List<Event>) -> List<Mark> {
@@ -98,13 +100,13 @@ fn Scene.in_order(self, take events: List<Event>) -> List<Mark> {
   marks
 }
 
-fn Scene.events(self, crowd: u32 = usual_crowd) -> List<Event> {
+fn Scene.events(self) -> List<Event> {
   claim @has_all(result)
 
   var events = List<Event>()
   for obstacle in 0..@obstacles.size {
     pair = @pair(obstacle)
-    chosen = candidates.touching(pair.shape, pair.obstacle, crowd)
+    chosen = candidates.touching(pair.shape, pair.obstacle, @sifting)
     for touch in pair.touches(chosen) {
       rotation = pair.rotation(touch)
       meeting = pair.meeting(touch, rotation)
@@ -117,20 +119,20 @@ fn Scene.events(self, crowd: u32 = usual_crowd) -> List<Event> {
     }
 
     if not @gaps[obstacle].units.is_zero() {
-      events.append(@gap_events(obstacle, chosen.overlapped, crowd))
+      events.append(@gap_events(obstacle, chosen.overlapped))
     }
   }
 
   events
 }
 
-fn Scene.gap_events(self, obstacle: Size, overlapped: [Estimate], crowd: u32) -> List<Event> {
+fn Scene.gap_events(self, obstacle: Size, overlapped: [Estimate]) -> List<Event> {
   proved require obstacle < @obstacles.size
 
   claim @has_all(result)
 
   spacing = @spacing(obstacle)
-  found = spacing.approaches(overlapped, crowd)
+  found = spacing.approaches(overlapped, @sifting)
     else return [Event { obstacle, kind: :always_near, radians: 0.0 }]
   found.map(near => {
     Event { obstacle, kind: :approach(near), radians: spacing.angle(near).radians() }

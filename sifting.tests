@@ -1,15 +1,19 @@
 // Sifting is only for speed. So these scenes are answered twice, with every pair sifted and with
-// none.
+// none. That takes private calls, which a file in tests/ can't make.
 
+import math { tau }
 import random { Rng }
 import ./geometry/shapes { circle, half_rings, rounded, turned }
+import ./input
+import ./sweep/events { Scene }
+import ./swing { Obstacle, Point, Swing }
 import ./tests/helpers { with_gaps }
 import ./tests/random_scenes { points, random_gap, random_scene }
 
 // Returns how many events sifting saved.
 fn compare(shape: [Point], obstacles: [Obstacle]) -> Int {
   scene = input.checked_scene(shape, Point(0, 0), obstacles) catch _ { return 0 }
-  (few, all) = (scene.marks(crowd: 0), scene.marks(crowd: u32.max_value()))
+  (few, all) = (Scene { ..scene, sifting: :all }.marks(), Scene { ..scene, sifting: :off }.marks())
   (sifted, plain) = (Swing.from_marks(scene, few), Swing.from_marks(scene, all))
   expect sifted.free == plain.free
   expect sifted.overlapping == plain.overlapping and sifted.too_close == plain.too_close

@@ -6,9 +6,10 @@
 // every pair that takes part at an angle that isn't blocked.
 
 import ../exact/grid { Length }
-import ./meeting { Meeting }
+import ../free { Body }
+import ./meeting { EdgePair, Meeting, edges_of }
 import ./outline { Outline }
-import ./sieve { Estimate, Parts, Sieve }
+import ./sieve { Estimate, Sieve }
 import ./sketch { Ruler, Stroke }
 
 // Which outlines have their pairs sifted. That changes no answer, so the package only ever sifts
@@ -30,14 +31,16 @@ fn Sifting.applies(self, pairs: F64, one: Outline, other: Outline) -> Bool {
 // One outline's corner, and the other's edge.
 pub data Candidate { corner: Size, edge: Size }
 
+// The pairs of edges whose touches are all kept, so that their crossings can be followed.
+pub type Followed = every_pair | only(Set<EdgePair>)
+
 pub data Touching {
   // Each body's corners, with the other's edges that they may touch.
   of_shape: List<Candidate>,
   of_obstacle: List<Candidate>,
-  // If they were sifted, these are the shape's and the obstacle's edges whose touches are all kept,
-  followed: Set<Parts>? = none,
-  // and the angles at which some of those surely cross.
-  overlapped: List<Estimate> = [],
+  followed: Followed,
+  // The angles at which sifting found that some of those surely cross.
+  overlapped: List<Estimate>,
 }
 
 pub fn touching(shape: Outline, obstacle: Outline, sifting: Sifting) -> Touching {
@@ -45,45 +48,54 @@ pub fn touching(shape: Outline, obstacle: Outline, sifting: Sifting) -> Touching
 
   (by_shape, by_obstacle) = (obstacle.edges_met_by(shape), shape.edges_met_by(obstacle))
   if not sifting.applies(count(by_shape) + count(by_obstacle), shape, obstacle) {
-    return Touching { of_shape: listed(by_shape), of_obstacle: listed(by_obstacle) }
+    return Touching {
+      of_shape: listed(by_shape),
+      of_obstacle: listed(by_obstacle),
+      followed: :every_pair,
+      overlapped: [],
+    }
   }
 
   // If two edges ever meet, the far end of one of them is in the other's reach.
   ruler = Ruler(shape, obstacle)
   (moving, fixed) = (ruler.sketch(shape), ruler.sketch(obstacle))
-  var sieve = Sieve()
+  var sieve = Sieve<EdgePair>()
   for (edge, reaching) in by_shape {
-    invariant keeps_only(sieve, shape, obstacle)
+    invariant keeps_only_edges_of(sieve, shape, obstacle)
 
     if sieve.is_full() { break }
     for own in farthest_at(reaching, moving) {
-      for estimate in moving[own].crossings(fixed[edge]) { sieve.add((own, edge), estimate) }
+      for estimate in moving[own].crossings(fixed[edge]) {
+        sieve.add(EdgePair { shape: own, obstacle: edge }, estimate)
+      }
     }
   }
 
   for (edge, reaching) in by_obstacle {
-    invariant keeps_only(sieve, shape, obstacle)
+    invariant keeps_only_edges_of(sieve, shape, obstacle)
 
     if sieve.is_full() { break }
     for own in farthest_at(reaching, fixed) {
-      for estimate in moving[edge].crossings(fixed[own]) { sieve.add((edge, own), estimate) }
+      for estimate in moving[edge].crossings(fixed[own]) {
+        sieve.add(EdgePair { shape: edge, obstacle: own }, estimate)
+      }
     }
   }
 
   (followed, overlapped) = sieve.finish()
   Touching {
-    of_shape: ends_on(followed.keys(), shape, obstacle),
-    of_obstacle: ends_on(followed.keys().map(((one, other)) => (other, one)), obstacle, shape),
-    followed,
+    of_shape: ends_on(followed.keys(), :shape, shape, obstacle),
+    of_obstacle: ends_on(followed.keys(), :obstacle, shape, obstacle),
+    followed: :only(followed),
     overlapped,
   }
 }
 
 // Returns the pairs of edges at a meeting that aren't followed.
-pub fn Touching.sifted_out(self, met: Meeting) -> List<Parts> {
-  followed = @followed else return []
+pub fn Touching.sifted_out(self, met: Meeting) -> List<EdgePair> {
+  :only(followed) = @followed else return []
   met.ray_pairs()
-    .map(((moving, fixed)) => (moving.edge, fixed.edge))
+    .map(((moving, fixed)) => edges_of(moving, fixed))
     .filter(edges => not followed.has(edges))
 }
 
@@ -103,19 +115,29 @@ fn farthest_at(corners: [Size], strokes: [Stroke]) -> List<Size> {
   edges
 }
 
-// Returns the candidates for an end of own's edge to touch the other's edge, for each such pair. A
+// Returns the candidates for an end of one body's edge to touch the other's edge, for each pair. A
 // corner goes with the edge that it starts, so that takes the other's next edge too.
-fn ends_on(pairs: [Parts], own: Outline, other: Outline) -> List<Candidate> {
-  proved require every pair in pairs { pair.0 < own.edges.size and pair.1 < other.edges.size }
+fn ends_on(
+  pairs: [EdgePair],
+  corner_of: Body,
+  shape: Outline,
+  obstacle: Outline,
+) -> List<Candidate> {
+  proved require every pair in pairs { are_edges_of(pair, shape, obstacle) }
 
-  claim are_in(result, own, other)
+  claim if corner_of is :shape {
+    are_in(result, shape, obstacle)
+  } else {
+    are_in(result, obstacle, shape)
+  }
 
   var found = Set<Candidate>()
-  for (one, opposing) in pairs {
-    for corner in [one, (one + 1) % own.edges.size] {
-      for edge in [opposing, (opposing + 1) % other.edges.size] {
-        found.add(Candidate { corner, edge })
-      }
+  for pair in pairs {
+    moving = [pair.shape, (pair.shape + 1) % shape.edges.size]
+    fixed = [pair.obstacle, (pair.obstacle + 1) % obstacle.edges.size]
+    (corners, edges) = if corner_of is :shape { (moving, fixed) } else { (fixed, moving) }
+    for corner in corners {
+      for edge in edges { found.add(Candidate { corner, edge }) }
     }
   }
 
@@ -138,20 +160,20 @@ pub fn near(
 
   ruler = Ruler(own, other)
   (corners, edges, width) = (ruler.sketch(own), ruler.sketch(other), ruler.gap(gap))
-  var sieve = Sieve()
+  var sieve = Sieve<Candidate>()
   for estimate in overlapped { sieve.add(none, estimate) }
   for (edge, reaching) in in_reach {
-    invariant keeps_only(sieve, own, other)
+    invariant keeps_only_candidates_of(sieve, own, other)
 
     if sieve.is_full() { break }
     for corner in reaching {
       for estimate in corners[corner].too_near(edges[edge], width) {
-        sieve.add((corner, edge), estimate)
+        sieve.add(Candidate { corner, edge }, estimate)
       }
     }
   }
 
-  sieve.finish().0.keys().map(((corner, edge)) => Candidate { corner, edge })
+  sieve.finish().0.keys()
 }
 
 fn count(in_reach: [(Size, [Size])]) -> F64 { in_reach.sum(pair => F64(pair.1.size)) }
@@ -166,9 +188,17 @@ pub spec fn Touching.is_in(self, shape: Outline, obstacle: Outline) -> Bool {
   are_in(@of_shape, shape, obstacle) and are_in(@of_obstacle, obstacle, shape)
 }
 
-spec fn keeps_only(sieve: Sieve, one: Outline, other: Outline) -> Bool {
-  every parts: Parts {
-    not sieve.keeps(parts) or (parts.0 < one.edges.size and parts.1 < other.edges.size)
+spec fn are_edges_of(pair: EdgePair, shape: Outline, obstacle: Outline) -> Bool {
+  pair.shape < shape.edges.size and pair.obstacle < obstacle.edges.size
+}
+
+spec fn keeps_only_edges_of(sieve: Sieve<EdgePair>, shape: Outline, obstacle: Outline) -> Bool {
+  every pair: EdgePair { not sieve.keeps(pair) or are_edges_of(pair, shape, obstacle) }
+}
+
+spec fn keeps_only_candidates_of(sieve: Sieve<Candidate>, own: Outline, other: Outline) -> Bool {
+  every one: Candidate {
+    not sieve.keeps(one) or (one.corner < own.edges.size and one.edge < other.edges.size)
   }
 }
 

@@ -20,6 +20,13 @@ pub data Wedge { first: Ray, last: Ray } where first.bearing != last.bearing
 
 pub data Meeting { shape: Wedge, obstacle: Wedge }
 
+// One of the shape's edges, and one of an obstacle's.
+pub data EdgePair { shape: Size, obstacle: Size }
+
+pub fn edges_of(moving: Ray, fixed: Ray) -> EdgePair {
+  EdgePair { shape: moving.edge, obstacle: fixed.edge }
+}
+
 pub fn Meeting.overlaps(self) -> Bool {
   claim result == any sector in 0..10 { fills(@shape, sector) and fills(@obstacle, sector) }
 

@@ -17,49 +17,47 @@ pub data Estimate { low: Ticks, high: Ticks, slack: Slack }
 
 pub fn Estimate.mirrored(self) -> Estimate { Estimate { low: -@high, high: -@low, slack: @slack } }
 
-// Two edges, or a corner and an edge.
-pub type Parts = (Size, Size)
-
 type Tick = Int where 0 <= it <= full_turn
 
 // The ticks from start up to, but not including, end.
 data Stretch { start: Tick, end: Tick }
 
 // As much of an estimate as lies on one lap.
-data Piece { parts: Parts?, sure: Stretch, possible: Stretch }
+data Piece<Id: Key + Plain> { id: Id?, sure: Stretch, possible: Stretch }
 
-// `blocked` is in order. It's worked out again each time that `kept` grows to `limit`.
-pub type Sieve { kept: List<Piece>, blocked: List<Stretch>, limit: Int }
+// An `Id` says which pair is meant, as two edges or as a corner and an edge. `blocked` is in order.
+// It's worked out again each time that `kept` grows to `limit`.
+pub type Sieve<Id: Key + Plain> { kept: List<Piece<Id>>, blocked: List<Stretch>, limit: Int }
   claim are_sure(@blocked, @kept) and every piece in @kept { piece.is_sound() }
 
-pub fn Sieve.new() -> Sieve {
-  claim every parts: Parts { not result.keeps(parts) }
+pub fn Sieve.new() -> Sieve<Id> {
+  claim every id: Id { not result.keeps(id) }
 
   Sieve { kept: [], blocked: [], limit: 0 }
 }
 
 // A pair may be added many times, once for each of its estimates. An estimate with no pair has
 // angles that something else is known to block.
-pub fn Sieve.add(edit self, parts: Parts?, estimate: Estimate) {
+pub fn Sieve.add(edit self, id: Id?, estimate: Estimate) {
   // Every angle that a pair may block is accounted for, and stays so.
-  claim every tick in 0..full_turn { not estimate.may_have(tick) or @accounts_for(parts, tick) }
-  claim every other: Parts? {
+  claim every tick in 0..full_turn { not estimate.may_have(tick) or @accounts_for(id, tick) }
+  claim every other: Id? {
     every tick: Int {
       not (old self).accounts_for(other, tick) or @accounts_for(other, tick)
     }
   }
 
   // Nothing is taken to be blocked unless an estimate was sure of it.
-  claim every other: Parts? {
+  claim every other: Id? {
     every tick: Int {
       not @is_blocked_by(other, tick)
         or (old self).is_blocked_by(other, tick)
-        or (other == parts and estimate.surely_has(tick))
+        or (other == id and estimate.surely_has(tick))
     }
   }
 
-  claim every other: Parts {
-    not @keeps(other) or (old self).keeps(other) or parts == some(other)
+  claim every other: Id {
+    not @keeps(other) or (old self).keeps(other) or id == some(other)
   }
 
   Estimate { low, high, slack } = estimate
@@ -68,7 +66,7 @@ pub fn Sieve.add(edit self, parts: Parts?, estimate: Estimate) {
   end = start + (high - low) + 2 * slack
   for lap in [0, full_turn] {
     piece = Piece {
-      parts,
+      id,
       sure: on_lap(start + 2 * slack - lap, end - 2 * slack - lap),
       possible: on_lap(start - lap, end - lap),
     }
@@ -91,28 +89,28 @@ pub fn Sieve.is_full(self) -> Bool {
 }
 
 // Returns the pairs that are kept, and the angles that are surely blocked.
-pub fn Sieve.finish(take self) -> (Set<Parts>, List<Estimate>) {
-  claim every parts in result.0 { (old self).keeps(parts) }
+pub fn Sieve.finish(take self) -> (Set<Id>, List<Estimate>) {
+  claim every id in result.0 { (old self).keeps(id) }
   claim every sure in result.1 {
     every tick in sure.low..sure.high { is_sure(tick, old @kept) }
   }
 
   // Whatever a dropped pair may block, a kept one surely does, or something else was known to.
-  claim every parts: Parts {
+  claim every id: Id {
     every tick: Int {
-      result.0.has(parts)
-        or not (old self).accounts_for(parts, tick)
+      result.0.has(id)
+        or not (old self).accounts_for(id, tick)
         or (old self).is_blocked_by(none, tick)
         or any other in result.0 { (old self).is_blocked_by(other, tick) }
     }
   }
 
   @thin()
-  pairs = Set.of(@kept.filter_map(piece => piece.parts))
+  pairs = Set.of(@kept.filter_map(piece => piece.id))
 
   prove every piece in @kept {
     every tick: Int {
-      not piece.sure.has(tick) or (old self).is_blocked_by(piece.parts, tick)
+      not piece.sure.has(tick) or (old self).is_blocked_by(piece.id, tick)
     }
   }
 
@@ -134,12 +132,12 @@ fn Sieve.thin(edit self) {
 
 // Returns a few pieces that surely block as much as all of them do, and then the others. The pieces
 // have to be in order of their starts.
-fn chained(pieces: [Piece]) -> (List<Piece>, List<Piece>) {
-  claim every piece: Piece {
+fn chained<Id: Key + Plain>(pieces: [Piece<Id>]) -> (List<Piece<Id>>, List<Piece<Id>>) {
+  claim every piece: Piece<Id> {
     pieces.has(piece) == (result.0.has(piece) or result.1.has(piece))
   }
 
-  var links = List<Piece>(), others = List<Piece>()
+  var links = List<Piece<Id>>(), others = List<Piece<Id>>()
   for piece in pieces {
     Stretch { start, end } = piece.sure
     if end <= start or (links.last() is some(last) and end <= last.sure.end) {
@@ -154,7 +152,7 @@ fn chained(pieces: [Piece]) -> (List<Piece>, List<Piece>) {
   (links, others)
 }
 
-fn joined(links: [Piece]) -> List<Stretch> {
+fn joined<Id: Key + Plain>(links: [Piece<Id>]) -> List<Stretch> {
   claim are_sure(result, links)
 
   var stretches = List<Stretch>()
@@ -195,25 +193,25 @@ spec fn Piece.is_sound(self) -> Bool {
   @sure.end <= @sure.start or (@possible.start <= @sure.start and @sure.end <= @possible.end)
 }
 
-spec fn is_sure(tick: Int, pieces: [Piece]) -> Bool {
+spec fn is_sure<Id: Key + Plain>(tick: Int, pieces: [Piece<Id>]) -> Bool {
   any piece in pieces { piece.sure.has(tick) }
 }
 
-spec fn are_sure(stretches: [Stretch], pieces: [Piece]) -> Bool {
+spec fn are_sure<Id: Key + Plain>(stretches: [Stretch], pieces: [Piece<Id>]) -> Bool {
   every stretch in stretches {
     every tick: Int { not stretch.has(tick) or is_sure(tick, pieces) }
   }
 }
 
-pub spec fn Sieve.keeps(self, parts: Parts) -> Bool {
-  any piece in @kept { piece.parts == some(parts) }
+pub spec fn Sieve.keeps(self, id: Id) -> Bool {
+  any piece in @kept { piece.id == some(id) }
 }
 
-spec fn Sieve.is_blocked_by(self, parts: Parts?, tick: Int) -> Bool {
-  any piece in @kept { piece.parts == parts and piece.sure.has(tick) }
+spec fn Sieve.is_blocked_by(self, id: Id?, tick: Int) -> Bool {
+  any piece in @kept { piece.id == id and piece.sure.has(tick) }
 }
 
 // The pair is kept for this angle, or the angle is surely blocked without it.
-spec fn Sieve.accounts_for(self, parts: Parts?, tick: Int) -> Bool {
-  is_sure(tick, @kept) or any piece in @kept { piece.parts == parts and piece.possible.has(tick) }
+spec fn Sieve.accounts_for(self, id: Id?, tick: Int) -> Bool {
+  is_sure(tick, @kept) or any piece in @kept { piece.id == id and piece.possible.has(tick) }
 }

@@ -8,9 +8,9 @@ fn in_steps(low: Int, high: Int, slack: Int) -> Estimate {
 
 // Each estimate has a pair of its own, and this returns their places.
 fn kept_of(estimates: [Estimate]) -> List<Int> {
-  var sieve = Sieve()
-  for i, estimate in estimates { sieve.add((i, 0), estimate) }
-  sieve.finish().0.keys().map(parts => Int(parts.0)).sorted()
+  var sieve = Sieve<Int>()
+  for i, estimate in estimates { sieve.add(i, estimate) }
+  sieve.finish().0.keys().sorted()
 }
 
 test "a pair is dropped if others surely block all that it may" {
@@ -29,17 +29,17 @@ test "angles are the same on every lap" {
 }
 
 test "a pair is dropped if something else is known to block all that it may" {
-  var sieve = Sieve()
+  var sieve = Sieve<Int>()
   sieve.add(none, in_steps(2, 6, 0))
-  sieve.add((0, 0), in_steps(3, 5, 1))
-  sieve.add((1, 0), in_steps(4, 8, 1))
-  expect sieve.finish() == (Set.of([(Size(1), Size(0))]), [in_steps(2, 7, 0)])
+  sieve.add(0, in_steps(3, 5, 1))
+  sieve.add(1, in_steps(4, 8, 1))
+  expect sieve.finish() == (Set.of([1]), [in_steps(2, 7, 0)])
 }
 
 test "a sieve is full once every angle is surely blocked" {
   slack = each(0, 1)
-  var sieve = Sieve()
-  for i in 0..100 { sieve.add((i, 0), in_steps(i % 4 * 4, i % 4 * 4 + 5, slack)) }
+  var sieve = Sieve<Int>()
+  for i in 0..100 { sieve.add(i, in_steps(i % 4 * 4, i % 4 * 4 + 5, slack)) }
   sieve.thin()
   expect sieve.is_full() == (slack == 0)
 }

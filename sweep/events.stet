@@ -5,7 +5,7 @@ import ../exact/grid { Grid, Length }
 import ../exact/rotation { Radians }
 import ../geometry/approach { Approach, Spacing }
 import ../geometry/candidates { Sifting }
-import ../geometry/meeting { Direction, Meeting }
+import ../geometry/meeting { Direction, EdgePair, Meeting }
 import ../geometry/outline { Outline }
 import ../geometry/sieve { Estimate }
 import ../geometry/touch { Pair, Touch, is_on }
@@ -30,7 +30,7 @@ pub type Kind = touch(Touch, Meeting) | approach(Approach) | always_near
 
 // `sifted_out` has the shape's and the obstacle's edges that meet here, but whose other touches may
 // be missing. Their crossing mustn't be followed, since nothing might end it.
-pub data Event { obstacle: Size, kind: Kind, radians: Radians, sifted_out: List<(Size, Size)> = [] }
+pub data Event { obstacle: Size, kind: Kind, radians: Radians, sifted_out: List<EdgePair> = [] }
 
 // Whether the least turn would begin an overlap here, or bring a corner too close.
 pub fn Event.blocks(self, direction: Direction) -> Bool {

@@ -16,20 +16,19 @@ part proofs/overlaps
 
 import ../free { Body }
 import ../geometry/approach { Approach }
-import ../geometry/meeting { Ray, Wedge, will_cross }
+import ../geometry/meeting { EdgePair, Ray, Wedge, edges_of, will_cross }
 import ./events { Event, Mark, Scene }
 import ./spans { Span }
 
-// A crossing has the shape's edge, and then the obstacle's. `near` has one body's corner, and then
-// the other's edge.
-pub type Reason = crossing(Size, Size) | wedges | nesting | near(Body, Size, Size) | always_near
+// `near` has one body's corner, and then the other's edge.
+pub type Reason = crossing(EdgePair) | wedges | nesting | near(Body, Size, Size) | always_near
 pub data Cause { obstacle: Size, reason: Reason }
 pub data Overlap { cause: Cause, span: Span }
 
 // Whether the polygons really overlap, and aren't only too close.
 pub table is_real(reason: Reason) -> Bool {
-  :crossing(_, _) or :wedges or :nesting => true
-  :near(_, _, _) or :always_near         => false
+  :crossing(_) or :wedges or :nesting => true
+  :near(_, _, _) or :always_near      => false
 }
 
 // `open` has the position where each overlap that hasn't ended yet began.
@@ -183,7 +182,7 @@ fn begun_by(mark: Mark) -> List<Cause> {
         }
 
         for (moving, fixed) in met.ray_pairs() {
-          if will_cross(moving, fixed) and not event.sifted_out.has((moving.edge, fixed.edge)) {
+          if will_cross(moving, fixed) and not event.sifted_out.has(edges_of(moving, fixed)) {
             causes.push(crossing(event, moving, fixed))
           }
         }
@@ -214,7 +213,7 @@ fn Tracker.begin(edit self, causes: [Cause], at: Size) {
 }
 
 fn crossing(event: Event, moving: Ray, fixed: Ray) -> Cause {
-  Cause { obstacle: event.obstacle, reason: :crossing(moving.edge, fixed.edge) }
+  Cause { obstacle: event.obstacle, reason: :crossing(edges_of(moving, fixed)) }
 }
 
 fn nearness(event: Event, near: Approach) -> Cause {
@@ -296,11 +295,12 @@ spec fn mark_ends(mark: [Event], cause: Cause) -> Bool {
 spec fn begins(event: Event, cause: Cause) -> Bool {
   event.obstacle == cause.obstacle and match cause.reason {
     :wedges => event.kind is :touch(_, met) and met.overlaps()
-    :crossing(moving, fixed) => event.kind is :touch(_, met)
-      and not event.sifted_out.has((moving, fixed))
-      and ((met.shape.first.edge == moving
-          and will_cross_edge(met.shape.first, met.obstacle, fixed))
-        or (met.shape.last.edge == moving and will_cross_edge(met.shape.last, met.obstacle, fixed)))
+    :crossing(edges) => event.kind is :touch(_, met)
+      and not event.sifted_out.has(edges)
+      and ((met.shape.first.edge == edges.shape
+          and will_cross_edge(met.shape.first, met.obstacle, edges.obstacle))
+        or (met.shape.last.edge == edges.shape
+          and will_cross_edge(met.shape.last, met.obstacle, edges.obstacle)))
     :nesting => false
     :near(_, _, _) =>
       ends(event, cause) and event.kind is :approach(near) and near.blocks(:counterclockwise)
@@ -316,8 +316,9 @@ spec fn will_cross_edge(moving: Ray, fixed: Wedge, edge: Int) -> Bool {
 spec fn ends(event: Event, cause: Cause) -> Bool {
   event.obstacle == cause.obstacle and match cause.reason {
     :wedges => event.kind is :touch(_, _)
-    :crossing(moving, fixed) =>
-      event.kind is :touch(_, met) and has_edge(met.shape, moving) and has_edge(met.obstacle, fixed)
+    :crossing(edges) => event.kind is :touch(_, met)
+      and has_edge(met.shape, edges.shape)
+      and has_edge(met.obstacle, edges.obstacle)
     :near(body, corner, edge) => event.kind is :approach(near)
       and near.corner_of == body
       and near.corner == corner

@@ -39,8 +39,8 @@ fn first_crossings(shape: [Point], obstacle: List<Point>) -> List<(Int, Int)> {
   find(scene, scene.marks())
     .filter(overlap => overlap.span.has(1))
     .filter_map(overlap => {
-      :crossing(moving, fixed) = overlap.cause.reason else return none
-      (Int(moving), Int(fixed))
+      :crossing(edges) = overlap.cause.reason else return none
+      (Int(edges.shape), Int(edges.obstacle))
     })
     .sorted()
 }

@@ -8,7 +8,7 @@
 import ../exact/grid { Length }
 import ../free { Body }
 import ./meeting { EdgePair, Meeting, edges_of }
-import ./outline { Outline }
+import ./outline { Outline, Reached }
 import ./sieve { Estimate, Sieve }
 import ./sketch { Ruler, Stroke }
 
@@ -39,14 +39,14 @@ pub data Touching {
   of_shape: List<Candidate>,
   of_obstacle: List<Candidate>,
   followed: Followed,
-  // The angles at which sifting found that some of those surely cross.
+  // The angles at which sifting found that two followed edges surely cross.
   overlapped: List<Estimate>,
 }
 
 pub fn touching(shape: Outline, obstacle: Outline, sifting: Sifting) -> Touching {
   claim result.is_in(shape, obstacle)
 
-  (by_shape, by_obstacle) = (obstacle.edges_met_by(shape), shape.edges_met_by(obstacle))
+  (by_shape, by_obstacle) = (obstacle.edges_reached_by(shape), shape.edges_reached_by(obstacle))
   if not sifting.applies(count(by_shape) + count(by_obstacle), shape, obstacle) {
     return Touching {
       of_shape: listed(by_shape),
@@ -56,28 +56,33 @@ pub fn touching(shape: Outline, obstacle: Outline, sifting: Sifting) -> Touching
     }
   }
 
-  // If two edges ever meet, the far end of one of them is in the other's reach.
   ruler = Ruler(shape, obstacle)
   (moving, fixed) = (ruler.sketch(shape), ruler.sketch(obstacle))
   var sieve = Sieve<EdgePair>()
-  for (edge, reaching) in by_shape {
+  for corner_of in Body.all {
     invariant keeps_only_edges_of(sieve, shape, obstacle)
 
-    if sieve.is_full() { break }
-    for own in farthest_at(reaching, moving) {
-      for estimate in moving[own].crossings(fixed[edge]) {
-        sieve.add(EdgePair { shape: own, obstacle: edge }, estimate)
-      }
+    (in_reach, strokes) = if corner_of is :shape {
+      (by_shape[..], moving[..])
+    } else {
+      (by_obstacle[..], fixed[..])
     }
-  }
 
-  for (edge, reaching) in by_obstacle {
-    invariant keeps_only_edges_of(sieve, shape, obstacle)
+    for Reached { edge, corners } in in_reach {
+      invariant keeps_only_edges_of(sieve, shape, obstacle)
 
-    if sieve.is_full() { break }
-    for own in farthest_at(reaching, fixed) {
-      for estimate in moving[edge].crossings(fixed[own]) {
-        sieve.add(EdgePair { shape: edge, obstacle: own }, estimate)
+      if sieve.is_full() { break }
+
+      // If two edges ever meet, the far end of one of them is in the other's reach.
+      for own in farthest_at(corners, strokes) {
+        pair = match corner_of {
+          :shape => EdgePair { shape: own, obstacle: edge }
+          :obstacle => EdgePair { shape: edge, obstacle: own }
+        }
+
+        for estimate in moving[pair.shape].crossings(fixed[pair.obstacle]) {
+          sieve.add(pair, estimate)
+        }
       }
     }
   }
@@ -155,19 +160,19 @@ pub fn near(
 ) -> List<Candidate> {
   claim are_in(result, own, other)
 
-  in_reach = other.edges_near(own, gap)
+  in_reach = other.edges_reached_by(own, gap)
   if not sifting.applies(count(in_reach), own, other) { return listed(in_reach) }
 
   ruler = Ruler(own, other)
-  (corners, edges, width) = (ruler.sketch(own), ruler.sketch(other), ruler.gap(gap))
+  (moving, fixed, width) = (ruler.sketch(own), ruler.sketch(other), ruler.gap(gap))
   var sieve = Sieve<Candidate>()
   for estimate in overlapped { sieve.add(none, estimate) }
-  for (edge, reaching) in in_reach {
+  for Reached { edge, corners } in in_reach {
     invariant keeps_only_candidates_of(sieve, own, other)
 
     if sieve.is_full() { break }
-    for corner in reaching {
-      for estimate in corners[corner].too_near(edges[edge], width) {
+    for corner in corners {
+      for estimate in moving[corner].too_near(fixed[edge], width) {
         sieve.add(Candidate { corner, edge }, estimate)
       }
     }
@@ -176,10 +181,10 @@ pub fn near(
   sieve.finish().0.keys()
 }
 
-fn count(in_reach: [(Size, [Size])]) -> F64 { in_reach.sum(pair => F64(pair.1.size)) }
+fn count(in_reach: [Reached]) -> F64 { in_reach.sum(one => F64(one.corners.size)) }
 
-fn listed(in_reach: [(Size, [Size])]) -> List<Candidate> {
-  in_reach.flat_map(((edge, corners)) => corners.map(corner => Candidate { corner, edge }))
+fn listed(in_reach: [Reached]) -> List<Candidate> {
+  in_reach.flat_map(one => one.corners.map(corner => Candidate { corner, edge: one.edge }))
 }
 
 // The claims' own terms.

@@ -149,34 +149,28 @@ pub fn Outline.spots_on(self, index: Size, radius: Integer) -> List<Spot> {
   spots
 }
 
-// Returns each edge that the circles of other's corners meet, with those corners.
-pub fn Outline.edges_met_by(self, other: Outline) -> List<(Size, [Size])> {
-  claim every met in result {
-    met.0 < @edges.size and every corner in met.1 { corner < other.edges.size }
-  }
+// An edge, with the corners of another outline that can reach it.
+pub data Reached { edge: Size, corners: [Size] }
 
-  var found = List<(Size, [Size])>()
-  for index in @runs.edges_where(run => not other.corners_in(run).is_empty()) {
-    corners = other.corners_in(@reaches[index])
-    if not corners.is_empty() { found.push((index, corners)) }
+// Returns each edge that the circles of other's corners meet. With a gap, it's each that they may
+// come within the gap of.
+pub fn Outline.edges_reached_by(self, other: Outline, gap: read Length? = none) -> List<Reached> {
+  claim are_reached(result, self, other)
+
+  var found = List<Reached>()
+  for edge in @runs.edges_where(run => not other.corners_near(run, gap).is_empty()) {
+    corners = other.corners_near(@reaches[edge], gap)
+    if not corners.is_empty() { found.push(Reached { edge, corners }) }
   }
 
   found
 }
 
-// Returns each edge that other's corners may come within the gap of, with those corners.
-pub fn Outline.edges_near(self, other: Outline, gap: Length) -> List<(Size, [Size])> {
-  claim every near in result {
-    near.0 < @edges.size and every corner in near.1 { corner < other.edges.size }
-  }
+fn Outline.corners_near(self, reach: Reach, gap: read Length?) -> [Size] {
+  from self
+  claim every corner in result { corner < @edges.size }
 
-  var found = List<(Size, [Size])>()
-  for index in @runs.edges_where(run => not other.corners_in(run.widened(gap)).is_empty()) {
-    corners = other.corners_in(@reaches[index].widened(gap))
-    if not corners.is_empty() { found.push((index, corners)) }
-  }
-
-  found
+  if gap is some(length) { @corners_in(reach.widened(length)) } else { @corners_in(reach) }
 }
 
 fn Outline.corners_in(self, reach: Reach) -> [Size] {
@@ -258,6 +252,12 @@ fn surround_pivot(edges: [Edge]) -> Bool {
 }
 
 // The claims' own terms.
+
+spec fn are_reached(reached: [Reached], outline: Outline, other: Outline) -> Bool {
+  every one in reached {
+    one.edge < outline.edges.size and every corner in one.corners { corner < other.edges.size }
+  }
+}
 
 // The spot is on this outline, and on the circle of a corner that the other outline has.
 pub spec fn Outline.is_met(self, spot: Spot, other: Outline, corner: Int) -> Bool {

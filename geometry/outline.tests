@@ -8,8 +8,8 @@ fn met_by_tip(length: F64, points: [Point]) -> List<(Spot, F64)> {
   pointer = Outline(polygon.vertices(corners([(length, 0), (0, 1), (0, 0)]), grid))
   tip = pointer.edges[0]
   outline = Outline(polygon.vertices(points, grid))
-  met = outline.edges_met_by(pointer).filter(((_, reaching)) => reaching.has(0))
-  met.flat_map(((edge, _)) => outline.spots_on(edge, tip.start_radius)).map(spot => {
+  met = outline.edges_reached_by(pointer).filter(one => one.corners.has(0))
+  met.flat_map(one => outline.spots_on(one.edge, tip.start_radius)).map(spot => {
     rotation = outline.locate(spot, tip.start_radius).rotation_from(tip.start.at)
     (spot, rotation.radians().to_degrees().round_to(2))
   })

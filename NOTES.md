@@ -41,3 +41,4 @@ These are the ones that neither SPEC.md nor README.md gives.
 - A stop's contacts are sorted by obstacle, then the shape's corners before the obstacle's, then by corner and edge.
 - With a gap, each corner and opposing edge are judged by their own distance. A corner on the pivot is never listed, since its distance can't change, but an edge that runs from the pivot may be.
 - A contact's point on the shape has an infinite coordinate if the gap puts it beyond the largest float.
+- A contact's coordinate that's 0 may be -0.

@@ -4,7 +4,7 @@
 import big { Integer }
 import ./grid { Vector }
 import ./position { Position }
-import ./rotation { Radians, Rotation, radians_of }
+import ./rotation { Radians, Rotation, order_of_angles, radians_of }
 
 pub type Angle = simple(Rotation) | nested(Position)
 
@@ -30,8 +30,8 @@ pub fn Angle.is_zero(self) -> Bool {
 pub fn Angle.compare(self, other: Angle) -> Int {
   match (self, other) {
     (:simple(a), :simple(b)) => a.compare(b)
-    (:simple(a), :nested(b)) => compare_nested(as_nested(a), b)
-    (:nested(a), :simple(b)) => compare_nested(a, as_nested(b))
+    (:simple(a), :nested(b)) => compare_nested(Position.of(a.tip), b)
+    (:nested(a), :simple(b)) => compare_nested(a, Position.of(b.tip))
     (:nested(a), :nested(b)) => compare_nested(a, b)
   }
 }
@@ -46,17 +46,10 @@ pub fn Angle.radians(self) -> Radians {
   }
 }
 
-fn as_nested(turn: Rotation) -> Position {
-  Position.with_root(turn.whole, turn.factor, turn.radicand, turn.length)
-}
-
 fn compare_nested(a: Position, b: Position) -> Int {
-  is_past_half = a.y().sign() < 0
-  if is_past_half != (b.y().sign() < 0) {
-    return if is_past_half { 1 } else { -1 }
-  }
-
-  // The cosine falls during the first half of a turn, and rises during the second.
-  by_cosine = a.x().times(b.divisor).compare(b.x().times(a.divisor))
-  if is_past_half { by_cosine } else { -by_cosine }
+  order_of_angles(
+    a.y().sign(),
+    b.y().sign(),
+    () => a.x().times(b.divisor).compare(b.x().times(a.divisor)),
+  )
 }

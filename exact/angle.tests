@@ -1,14 +1,17 @@
 import big { Integer }
 import ./helpers { vector }
+import ./location { Location }
 import ./surd { Surd }
 
 // Returns the angle of up to half a turn whose cosine is x / 7.
 fn simple(x: Int) -> Angle {
   :simple(Rotation {
-    whole: vector(x, 0),
-    factor: vector(0, 1),
-    radicand: Integer.from_int(49 - x * x),
-    length: Integer.from_int(7),
+    tip: Location {
+      whole: vector(x, 0),
+      factor: vector(0, 1),
+      radicand: Integer.from_int(49 - x * x),
+      divisor: Integer.from_int(7),
+    },
   })
 }
 

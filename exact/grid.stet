@@ -13,6 +13,10 @@ pub data Vector { x: Integer, y: Integer }
 
 pub fn Vector.zero() -> Vector { Vector { x: Integer.from_int(0), y: Integer.from_int(0) } }
 
+pub fn Vector.add(self, other: Vector) -> Vector {
+  Vector { x: @x.add(other.x), y: @y.add(other.y) }
+}
+
 pub fn Vector.sub(self, other: Vector) -> Vector {
   Vector { x: @x.sub(other.x), y: @y.sub(other.y) }
 }

@@ -1,8 +1,10 @@
-// Exact points whose coordinates have nested roots. One that's at distance 1 from the pivot also
-// stands for the rotation that turns the x axis toward it.
+// Exact points whose coordinates have nested roots, which is what a gap needs. Location is the
+// quicker form, with one root. A position that's at distance 1 from the pivot also stands for the
+// rotation that turns the x axis toward it.
 
 import big { Integer }
 import ./grid { Grid, Point, Vector }
+import ./location { Location }
 import ./nested { Nested }
 import ./surd { Surd }
 
@@ -25,6 +27,10 @@ pub fn Position.with_root(
     radicand: Surd { whole: radicand, factor: zero, radicand: zero },
     divisor,
   }
+}
+
+pub fn Position.of(at: Location) -> Position {
+  Position.with_root(at.whole, at.factor, at.radicand, at.divisor)
 }
 
 pub fn Position.at(point: Vector) -> Position {
@@ -77,7 +83,7 @@ pub fn Position.over_inner_root(self) -> Position {
 }
 
 pub fn Position.plus(self, vector: Vector) -> Position {
-  Position { ..self, whole: @whole.sub(vector.times(@divisor.neg())) }
+  Position { ..self, whole: @whole.add(vector.times(@divisor)) }
 }
 
 // Rounds a position on the grid to the caller's coordinates.

@@ -4,10 +4,12 @@ import ./helpers { vector }
 // Returns the rotation of up to half a turn whose cosine is x / length.
 fn with_cosine(x: Int, length: Int) -> Rotation {
   Rotation {
-    whole: vector(x, 0),
-    factor: vector(0, 1),
-    radicand: Integer.from_int(length * length - x * x),
-    length: Integer.from_int(length),
+    tip: Location {
+      whole: vector(x, 0),
+      factor: vector(0, 1),
+      radicand: Integer.from_int(length * length - x * x),
+      divisor: Integer.from_int(length),
+    },
   }
 }
 

@@ -3,7 +3,7 @@
 
 import big { Integer }
 import ../exact/grid { Length, Vector }
-import ../exact/rotation { Rotation }
+import ../exact/location { Location }
 import ./polygon { Vertex }
 import ./reach { Reach, Runs }
 
@@ -87,20 +87,6 @@ fn Edge.discriminant(self, radius: Integer) -> Integer {
 // A place where a circle meets an outline: the corner that starts an edge, or a point inside an
 // edge. A circle can meet an edge twice, and the edge's heading there tells the two apart.
 pub type Spot = corner(Size) | edge(Size, Heading)
-
-// The point (whole + factor * sqrt(radicand)) / divisor.
-pub data Location { whole: Vector, factor: Vector, radicand: Integer, divisor: Integer }
-  where not radicand.negative
-
-// Returns the rotation that brings a corner here. The corner has to be on the same circle.
-pub fn Location.rotation_from(self, corner: Vector) -> Rotation {
-  Rotation {
-    whole: Vector { x: corner.dot(@whole), y: corner.cross(@whole) },
-    factor: Vector { x: corner.dot(@factor), y: corner.cross(@factor) },
-    radicand: @radicand,
-    length: corner.dot(corner).mul(@divisor),
-  }
-}
 
 // The edges run counterclockwise, so the polygon is on the left of each.
 pub type Outline {

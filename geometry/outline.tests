@@ -1,4 +1,5 @@
 import ../exact/grid { Grid, Point }
+import ../exact/rotation { Rotation }
 import ./polygon
 import ./shapes { box, corners, origin }
 
@@ -10,7 +11,7 @@ fn met_by_tip(length: F64, points: [Point]) -> List<(Spot, F64)> {
   outline = Outline(polygon.vertices(points, grid))
   met = outline.edges_reached_by(pointer).filter(one => one.corners.has(0))
   met.flat_map(one => outline.spots_on(one.edge, tip.start_radius)).map(spot => {
-    rotation = outline.locate(spot, tip.start_radius).rotation_from(tip.start.at)
+    rotation = Rotation.between(tip.start.at, outline.locate(spot, tip.start_radius))
     (spot, rotation.radians().to_degrees().round_to(2))
   })
 }

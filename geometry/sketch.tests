@@ -17,12 +17,12 @@ fn ticks_in(angle: Angle) -> Int {
   one = Integer.from_int(1).shl(120)
   var sum = Vector.zero(), term = Vector { x: one, y: Integer.from_int(0) }
   for n in 1..70 {
-    sum = Vector { x: sum.x.add(term.x), y: sum.y.add(term.y) }
+    sum = sum.add(term)
     term = Vector { x: scaled(term.y, rough, n), y: scaled(term.x, -rough, n) }
   }
 
   turn = match angle {
-    :simple(at) => Position.with_root(at.whole, at.factor, at.radicand, at.length)
+    :simple(at) => Position.of(at.tip)
     :nested(at) => at
   }
 

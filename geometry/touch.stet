@@ -1,11 +1,12 @@
 // The angles at which a corner of one polygon lies on the other's outline.
 
 import ../exact/grid { Vector }
+import ../exact/location { Location }
 import ../exact/rotation { Rotation }
 import ../exact/surd { Sign }
 import ./candidates { Candidate, Touching }
 import ./meeting { Meeting, Ray, Wedge, inside_circle }
-import ./outline { Heading, Location, Outline, Spot, opposite }
+import ./outline { Heading, Outline, Spot, opposite }
 
 // Two spots on one circle, at least one of which is a corner.
 pub data Touch { shape: Spot, obstacle: Spot }
@@ -66,7 +67,7 @@ fn rotation_onto(fixed: Outline, spot: Spot, moving: Outline, corner: Size) -> R
   proved require fixed.is_met(spot, moving, corner)
 
   edge = moving.edges[corner]
-  fixed.locate(spot, edge.start_radius).rotation_from(edge.start.at)
+  Rotation.between(edge.start.at, fixed.locate(spot, edge.start_radius))
 }
 
 // Puts the four rays at a touch in order. The rotation has to be the touch's own.

@@ -1,11 +1,8 @@
 // Names the contacts that stop a turn, in the caller's own labels, numbers and coordinates.
 
-import ../exact/grid { Point }
-import ../exact/surd { Surd }
 import ../free { Body, Contact }
 import ../geometry/approach { Approach }
 import ../geometry/meeting { Direction }
-import ../geometry/outline { Location }
 import ./events { Event, Mark, Scene }
 
 // The shape has to be free at the mark.
@@ -62,7 +59,7 @@ fn named(scene: Scene, event: Event, corner_of: Body) -> List<Contact> {
     corner_of,
     corner: own.edges[corner].start.corner,
     edge: other.edges[wedge.first.edge].start.edge,
-    point: point_of(scene, pair.location(at)),
+    point: pair.location(at).point(scene.grid),
   }
 
   if wedge.first.edge == wedge.last.edge { return [first] }
@@ -84,24 +81,6 @@ fn named_approach(scene: Scene, obstacle: Size, near: Approach) -> Contact {
     point: on_obstacle.point(scene.grid),
     across_gap: on_shape.point(scene.grid),
   }
-}
-
-fn point_of(scene: Scene, at: Location) -> Point {
-  pivot = scene.grid.pivot
-  x = Surd {
-    whole: at.whole.x.add(pivot.x.mul(at.divisor)),
-    factor: at.factor.x,
-    radicand: at.radicand,
-  }
-
-  y = Surd {
-    whole: at.whole.y.add(pivot.y.mul(at.divisor)),
-    factor: at.factor.y,
-    radicand: at.radicand,
-  }
-
-  divisor = at.divisor.mul(scene.grid.units_in_one)
-  Point { x: x.divide_to_float(divisor), y: y.divide_to_float(divisor) }
 }
 
 // The claims' own terms.

@@ -9,9 +9,9 @@ spec fn Rotation.arrow(self, root: Int) -> Arrow {
 }
 
 spec fn Rotation.has_root(self, root: Int) -> Bool {
-  length = @length.value()
+  length = @tip.divisor.value()
   root >= 0
-    and @radicand.value() == root * root
+    and @tip.radicand.value() == root * root
     and length > 0
     and @arrow(root).square() == length * length
 }
@@ -37,7 +37,7 @@ pub proof fn order_is_counterclockwise(a: Rotation, a_root: Int, b: Rotation, b_
 
   claim a.compare(b) == a.arrow(a_root).compare(b.arrow(b_root))
 
-  (a_length, b_length) = (a.length.value(), b.length.value())
+  (a_length, b_length) = (a.tip.divisor.value(), b.tip.divisor.value())
   (u, v) = (a.arrow(a_root), b.arrow(b_root))
   surd.sign_with_whole_root(a.sine(), a_root)
   surd.sign_with_whole_root(b.sine(), b_root)

@@ -97,6 +97,4 @@ pub proof fn are_evenly_spaced(number: Int, count: NotchCount) {
 
   spec turns = F64(number) * tau
   claim (angle_of(number, count) * F64(count) - turns).abs() <= 2e-15 * turns.abs()
-
-  if number == 0 { return }
 }

@@ -18,8 +18,7 @@ proof fn are_neighbors(number: Number, count: NotchCount) {
   prove every other: Number {
     angle_of(other, count) <= lower or higher <= angle_of(other, count)
   } by {
-    are_in_order(other, number, count)
-    are_in_order(number + 1, other, count)  // A notch that's not before them is after them.
+    are_in_order(number + 1, other, count)
   }
 }
 

@@ -36,7 +36,6 @@ proof fn settles_in_a_notch(found: Swing, end: F64, amount: F64, count: NotchCou
   range = found.range_with(end) else return
   reached_stands_for(found, end, nearer, angle)
   reached_stands_for(found, end, other, angle)
-  prove range.has(angle)
   only_range_with(found, end, angle)
   if reached(found.listed(), range, nearer) is not none { return }
   if reached(found.listed(), range, other) is not none { return }

@@ -86,7 +86,6 @@ fn Scene.in_order(self, take events: List<Event>) -> List<Mark> {
   var marks: List<Mark> = [[]]
   var start = 0
   for i, event in events {
-    invariant 0 <= start <= i and (i < events.size or start == i)
     invariant every done in 0..start { is_marked(events[done], marks) }
 
     if events.get(i + 1) is some(next) and next.radians - event.radians < too_close_for_floats {

@@ -41,7 +41,6 @@ pub fn earliest_start(end: F64) -> F64 {
   claim end == almost_tau or result < 0.0
 
   prove end - tau <= -8e-16
-  prove (end - tau).nextafter(0.0) < 0.0
 
   // Rounding can put both differences on one float.
   max(end - almost_tau, (end - tau).nextafter(0.0))

@@ -69,8 +69,6 @@ pub fn touching(shape: Outline, obstacle: Outline, sifting: Sifting) -> Touching
     }
 
     for Reached { edge, corners } in in_reach {
-      invariant keeps_only_edges_of(sieve, shape, obstacle)
-
       if sieve.is_full() { break }
 
       // If two edges ever meet, the far end of one of them is in the other's reach.

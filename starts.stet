@@ -63,7 +63,7 @@ fn only_stop_near(listed: [Range], below_zero: F64, above_zero: F64) -> Place? {
     (above_zero, below_zero)
   }
 
-  next = listed.partition_point(range => not (angle < range.low.angle))
+  next = listed.find_where(range => angle < range.low.angle) else listed.size
   (behind, past) = if next > 0 {
     (next - 1, angle - listed[next - 1].high.angle)
   } else {

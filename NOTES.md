@@ -28,7 +28,7 @@ These are the ones that neither SPEC.md nor README.md gives.
 
 **Ranges**
 - Ranges that floats can't tell apart are all kept, and never share a float. If the overlap between two is too thin for floats to show, the second begins one float later. So many such ranges in a row drift by a float each, or 2e-12 for 10,000.
-- The last range ends before `tau`, and the first begins less than a turn before that end.
+- The last range ends before `tau`, and the first begins less than a turn before that end. A range that's listed a whole turn back, for a start of 0, is moved by `tau` to within 1e-14.
 
 **Turns**
 - A turn that ends exactly at a stop's angle is made in full, and isn't called stopped. That includes a push from a stop that's too small to change its float.
@@ -39,6 +39,6 @@ These are the ones that neither SPEC.md nor README.md gives.
 
 **Contacts**
 - A stop's contacts are sorted by obstacle, then the shape's corners before the obstacle's, then by corner and edge.
-- With a gap, each corner and opposing edge are judged by their own distance. A corner on the pivot is never listed, since its distance can't change, but an edge that runs from the pivot may be.
+- With a gap, a stop lists every corner and opposing edge that are exactly the gap apart and would be closer just past it. So a corner on the pivot is never listed, since its distance can't change, but an edge that runs from the pivot may be.
 - A contact's point on the shape has an infinite coordinate if the gap puts it beyond the largest float.
 - A contact's coordinate that's 0 may be -0.

@@ -9,7 +9,7 @@ pub module
 
 part assembly, proofs/laws, proofs/settling, proofs/starts, proofs/terms
 
-// Every index, sum and `where` is proved. README.md lists the calls of `panic` that are left.
+// Every index, sum and `where` is proved. `stet review --guards` lists the calls of `panic`.
 must only panic explicitly
 
 import math { tau }

@@ -1,4 +1,4 @@
-// What's proved of the public calls besides their own claims. README.md gives each in plain words.
+// What's proved of the public calls besides their own claims. README.md says it in plain words.
 
 part of swing
 
